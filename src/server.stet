@@ -1,0 +1,142 @@
+// The event loop, which serves all the technicians' connections from one task.
+import conns { Conns }
+import net
+import streams { LineReader }
+import tasks
+import ./panel { Panel }
+import ./protocol
+
+const max_line_bytes = 256  // This includes the line ending.
+const max_sessions = 256
+
+const limits = conns.Limits {
+  max_unsent_bytes: 1 << 20,
+  max_connections: max_sessions + 1,  // The spare one lets a newcomer in to take another's place.
+  idle_timeout: forever,  // A technician may watch a long recipe without sending anything.
+  write_timeout: 60s,
+}
+
+type SessionId = Int
+
+type Session {
+  last_heard: MonotonicTime,
+  lines: LineReader = LineReader.new_fail_fast(max_line_bytes),
+  input: List<u8> = [],
+  has_backlog: Bool = false,  // There may be whole lines that haven't been answered.
+  has_input_ended: Bool = false,
+}
+
+type Server {
+  panel: Panel,
+  sockets: Conns<SessionId> = Conns.new(limits),
+  sessions: Map<SessionId, Session> = Map(),
+  next_id: SessionId = 0,
+}
+
+// Serves until the task is canceled. Each round answers at most one line from each session, so a
+// client that sends thousands at once can't keep the others waiting.
+pub fn serve(listener: net.Conn, panel: Panel) {
+  var server = Server { panel }
+  while tasks.yield_now() {
+    timeout = server.time_until_work()
+    tasks.limit_waits(timeout, () => server.sockets.wait_and_accept([listener.id()]))
+    while server.sockets.next() is some(event) { server.handle(take event) }
+    for id in server.sessions_with_backlog() { server.answer_next_line(id) }
+  }
+
+  server.close_all()
+}
+
+fn Server.sessions_with_backlog(self) -> List<SessionId> {
+  @sessions.filter_map((id, session) => if session.has_backlog { id } else { none })
+}
+
+fn Server.time_until_work(self) -> Duration {
+  if @sessions_with_backlog().is_empty() { forever } else { 0s }
+}
+
+fn Server.handle(edit self, take event: conns.Event<SessionId>) {
+  match take event {
+    :accepted(socket, _) => @admit(take socket)
+    :data(id, bytes) => if edit @sessions.get(id) is some(session) {
+      session.input.extend(bytes)
+      session.last_heard = Clock.monotonic()
+      session.has_backlog = true
+      @sockets.pause(id, true)
+    }
+    :read_closed(id) => if edit @sessions.get(id) is some(session) {
+      session.has_input_ended = true
+      session.has_backlog = true
+    }
+    :closed(id, _) => _ = @sessions.swap_remove(id)
+    :writable(_) => {}
+  }
+}
+
+// When the server is full, the session that has been silent longest makes way. Forgotten
+// connections mustn't lock out a technician who needs to close a valve.
+fn Server.admit(edit self, take socket: net.Conn) {
+  id = @next_id
+  @next_id += 1
+  if not @sockets.add(id, take socket) { return }
+  @sessions[id] = Session { last_heard: Clock.monotonic() }
+
+  if @sessions.size > max_sessions {
+    heard = @sessions.map((other, session) => (session.last_heard, other))
+    if heard.min() is some((_, quietest)) { @disconnect(quietest) }
+  }
+}
+
+fn Server.answer_next_line(edit self, id: SessionId) {
+  edit session = @sessions.get(id) else return
+
+  // A last line with no ending is never run, since it may be a command that was cut short.
+  has_line = session.lines.next_from_buffer(edit session.input, ended: false) catch _ {
+    return @dismiss(id, "error too-long: a line can have {max_line_bytes} bytes")
+  }
+
+  if not has_line {
+    session.has_backlog = false
+    if session.has_input_ended { @close(id) } else { @sockets.pause(id, false) }
+    return
+  }
+
+  line = session.lines.line()
+  if line.trim().is_empty() { return }
+
+  // Hanging up keeps a web page from posting commands in the body of a request.
+  command = protocol.parse_command(line) catch _ { return @dismiss(id, "error unknown-command") }
+  @send(id, protocol.respond(@panel, command))
+}
+
+fn Server.send(edit self, id: SessionId, line: Str) {
+  if @sockets.send(id, "{line}\n") is :full { @disconnect(id) }
+}
+
+fn Server.dismiss(edit self, id: SessionId, last_line: Str) {
+  @send(id, last_line)
+  @close(id)
+}
+
+// Ends a session once its replies have been sent.
+fn Server.close(edit self, id: SessionId) {
+  _ = @sessions.swap_remove(id)
+  @sockets.close(id)
+}
+
+// Ends a session at once.
+fn Server.disconnect(edit self, id: SessionId) {
+  _ = @sessions.swap_remove(id)
+  @sockets.abort(id)
+}
+
+// Gives the replies that are still waiting a moment to go out.
+fn Server.close_all(edit self) {
+  for id in @sessions.keys() { @close(id) }
+
+  tasks.uncanceled(500ms, () => {
+    while not @sockets.is_empty() and tasks.yield_now() {
+      if @sockets.next() is none { @sockets.wait() }
+    }
+  })
+}
