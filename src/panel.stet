@@ -17,9 +17,72 @@ pub table Valve | role: Role {
 
 const valve_count = Valve.all.size
 
-// A new panel has every valve closed.
-pub type Panel { open: [Bool; valve_count] = [false; valve_count] }
+pub type Line = Valve where it.role is not :outlet
+
+// An absolute pressure, up to the most that a regulator can deliver.
+pub type Kpa = Int where 0 <= it <= max_setpoint
+
+pub const max_setpoint = 20_000
+const atmosphere: Kpa = 101
+
+pub type Move = open(Valve) | close(Valve) | set(Line, Kpa)
+
+// A new panel has every valve closed, every regulator at zero and its manifold vented.
+pub type Panel {
+  open: [Bool; valve_count] = [false; valve_count],
+  setpoints: [Kpa; valve_count] = [0; valve_count],
+  pub readonly manifold: Kpa = atmosphere,
+}
+  // An outlet has no regulator.
+  claim @setpoints[Int(Valve.vent)] == 0 and @setpoints[Int(Valve.vacuum)] == 0
+
+  // The manifold's pressure is never taken to be below what an open line delivers.
+  claim every i in 0..valve_count {
+    if @open[i] { @manifold >= @setpoints[i] }
+  }
 
 pub fn Panel.new() -> Panel { Panel {} }
 
 pub fn Panel.is_open(self, valve: Valve) -> Bool { @open[Int(valve)] }
+
+pub fn Panel.setpoint(self, valve: Valve) -> Kpa { @setpoints[Int(valve)] }
+
+// Predicts the panel once a move has been made and the pressure has settled. It doesn't ask whether
+// the move is safe.
+pub fn Panel.after(self, move: Move) -> Panel {
+  // A move changes just the valve or the regulator that it names.
+  claim every valve: Valve {
+    result.is_open(valve) == match move {
+      :open(moved) => moved == valve or @is_open(valve)
+      :close(moved) => moved != valve and @is_open(valve)
+      :set(_, _) => @is_open(valve)
+    }
+  }
+
+  claim every valve: Valve {
+    result.setpoint(valve)
+      == if move is :set(line, kpa) and line == valve { kpa } else { @setpoint(valve) }
+  }
+
+  // A sealed manifold keeps its pressure.
+  claim result.is_open(:vent) or result.is_open(:vacuum) or result.manifold >= @manifold
+
+  var open = @open, setpoints = @setpoints
+  match move {
+    :open(valve) => open[Int(valve)] = true
+    :close(valve) => open[Int(valve)] = false
+    :set(line, kpa) => setpoints[Int(line)] = kpa
+  }
+
+  // The vent has a check valve, so it lets no air into an evacuated manifold.
+  var manifold = @manifold
+  if open[Int(Valve.vent)] { manifold = min(manifold, atmosphere) }
+  if open[Int(Valve.vacuum)] { manifold = 0 }
+
+  // An outlet isn't trusted to keep up with an open line, which errs toward a higher pressure.
+  for i in 0..valve_count {
+    if open[i] { manifold = max(manifold, setpoints[i]) }
+  }
+
+  Panel { open, setpoints, manifold }
+}
