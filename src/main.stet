@@ -1,24 +1,39 @@
-// gas-journal --listen HOST:PORT
+// gas-journal --listen HOST:PORT [--data DIR]
 //
 // Controls a simulated gas-handling panel. README.md lists the commands.
 import cli
 import net
 import serving
+import system
 import tasks
-import ./panel { Panel }
-import ./server
+import server/config
+import ./hardware { Hardware, SimulatedPanel }
+import ./journal { Journal }
+import ./server { Server }
 
 data Options is cli.Cli {
   listen: net.Address,  // where technicians connect
+  data: cli.File?,      // the folder that holds the journal (data by default)
 }
 
-// The exit code is 2 for a bad option, and 1 for any other failure.
-fn main() {
-  Options { listen: address } = cli.read<Options>("gas-journal")
+// Nothing but the journal drives the panel.
+claim never uses Hardware.carry_out except [Journal.commit]
+claim never uses Hardware.restore except [Journal.open]
 
-  _serving = serving.begin()
-  listener = net.listen(address.host, address.port)
-  port = LocalPort.of_conn(listener) else Int(address.port)
-  Console.line("listening on {address.line_with_port(port)}")
-  tasks.cancel_when(() => server.serve(listener, Panel()), () => { _ = Signal.wait_for_term() })
+// The exit code is 2 for a bad option, 3 if another controller has the journal open, 4 if the
+// journal is damaged, and 1 for any other failure.
+fn main() {
+  system.private_file_modes()
+  Options { listen: address, data } = cli.read<Options>("gas-journal")
+  config.reserve_port(address.host, address.port)
+  with Hardware = SimulatedPanel() {
+    journal = Journal.open(data?.path() else "data")
+
+    _serving = serving.begin()
+    listener = net.listen(address.host, address.port)
+    port = LocalPort.of_conn(listener) else Int(address.port)
+    Console.line("listening on {address.line_with_port(port)}")
+    var server = Server(take journal)
+    tasks.cancel_when(() => server.serve(listener), () => { _ = Signal.wait_for_term() })
+  }
 }

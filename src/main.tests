@@ -1,5 +1,7 @@
 // These tests run the real main on a simulated network, disk and clock.
-import server/scenarios { checkpoint, send_sigterm, write_bytes }
+import server/scenarios {
+  checkpoint, close, kill, power_loss, send_sigterm, set_disk_fault, start, wait, write_bytes,
+}
 
 with scenarios
 
@@ -46,5 +48,103 @@ test "a shutdown doesn't wait long for an idle technician" {
     send_sigterm()
     expect since.exit_codes() == [0]
     expect checkpoint().at - since.at < 1000
+  })
+}
+
+// Sends one command on a connection of its own, and returns the reply.
+fn ask(command: Str) -> Text {
+  reply = send(command, "{command}\n")
+  close(command)
+  reply.trim_end()
+}
+
+fn open_valves() -> List<Text> {
+  ask("valves").words().filter_map(word => copy (try word.strip_suffix("=open")))
+}
+
+type Stop = kill | power_loss | shutdown
+
+fn restart_after(stop: Stop) {
+  match stop {
+    :kill => kill()
+    :power_loss => power_loss()
+    :shutdown => send_sigterm()
+  }
+
+  start([])
+}
+
+test "technicians move valves by hand, within the interlocks" {
+  with_server(() => {
+    expect ask("set methane 150") == "ok manifold=101"
+    expect ask("open methane") == "ok manifold=150"
+    expect ask("open oxygen")
+      == "error interlock: oxidizer oxygen and fuel methane would be open together"
+    expect ask("set methane 1001")
+      == "error interlock: the manifold would reach 1001 kPa, over its limit of 1000"
+    expect open_valves() == ["methane"]
+    expect ask("pressures")
+      == "ok manifold=150 oxygen=0 nitrous=0 methane=150 hydrogen=0 nitrogen=0 argon=0"
+  })
+}
+
+test "a mistake in a move is explained" {
+  with_server(() => {
+    expect ask("open").starts_with("error syntax: a move is")
+    expect send("ann", "open\nvalves\n").ends_with("\n{all_closed}\n")  // It stays connected.
+    expect ask("open helium").starts_with("error syntax: the valves are oxygen, nitrous,")
+    expect ask("set vent 5") == "error syntax: vent has no regulator"
+    for kpa in ["-1", "20001", "1.5", "99999999999999999999"] {
+      expect ask("set argon {kpa}").starts_with("error syntax: a pressure is")
+    }
+  })
+}
+
+test "the panel is rebuilt after a kill, a power loss or a shutdown" {
+  with_server(() => {
+    _ = send("ann", "set argon 400\nopen argon\nclose argon\nopen oxygen\n")
+    restart_after(each(Stop.all))
+    expect open_valves() == ["oxygen"]
+    expect ask("pressures").starts_with("ok manifold=400 ")
+    expect ask("open hydrogen").starts_with("error interlock")
+  })
+}
+
+test "a move that can't be journaled isn't made" {
+  with_server(() => {
+    set_disk_fault(each(:full, :error))
+    expect ask("open argon").starts_with("error journal")
+    expect open_valves() == []
+
+    set_disk_fault(:ok)
+    wait(2s)
+    restart_after(:kill)
+    expect open_valves() == []
+    expect ask("open argon") == "ok manifold=101"
+  })
+}
+
+test "of an oxidizer and a fuel that are asked for at once, just one opens" {
+  with_server(() => {
+    valves = ["oxygen", "methane"]
+    replies = simulate(only: [], () => tasks.map(valves, valve => ask("open {valve}")))
+    expect replies.count(reply => reply.starts_with("error interlock")) == 1
+    expect open_valves() == [if replies[0].starts_with("ok") { "oxygen" } else { "methane" }]
+  })
+}
+
+test "whatever fails, a move that was confirmed is kept" {
+  with_server(() => {
+    valves = ["argon", "nitrogen"]
+    replies = simulate(() => valves.map(valve => ask("open {valve}")))
+    expect ask("open vent").starts_with("ok")
+    before = open_valves()
+    for i, valve in valves {
+      if replies[i].starts_with("ok") { expect before.has(valve) }
+      if replies[i].starts_with("error journal:") { expect not before.has(valve) }
+    }
+
+    restart_after(:power_loss)
+    expect open_valves() == before
   })
 }

@@ -3,11 +3,12 @@ import conns { Conns }
 import net
 import streams { LineReader }
 import tasks
-import ./panel { Panel }
+import ./journal { Journal }
 import ./protocol
 
 const max_line_bytes = 256  // This includes the line ending.
 const max_sessions = 256
+const repair_interval = 1s
 
 const limits = conns.Limits {
   max_unsent_bytes: 1 << 20,
@@ -26,25 +27,27 @@ type Session {
   has_input_ended: Bool = false,
 }
 
-type Server {
-  panel: Panel,
+pub type Server {
+  journal: Journal,
   sockets: Conns<SessionId> = Conns.new(limits),
   sessions: Map<SessionId, Session> = Map(),
   next_id: SessionId = 0,
 }
 
+pub fn Server.new(take journal: Journal) -> Server { Server { journal } }
+
 // Serves until the task is canceled. Each round answers at most one line from each session, so a
 // client that sends thousands at once can't keep the others waiting.
-pub fn serve(listener: net.Conn, panel: Panel) {
-  var server = Server { panel }
+pub fn Server.serve(edit self, listener: net.Conn) {
   while tasks.yield_now() {
-    timeout = server.time_until_work()
-    tasks.limit_waits(timeout, () => server.sockets.wait_and_accept([listener.id()]))
-    while server.sockets.next() is some(event) { server.handle(take event) }
-    for id in server.sessions_with_backlog() { server.answer_next_line(id) }
+    timeout = @time_until_work()
+    tasks.limit_waits(timeout, () => @sockets.wait_and_accept([listener.id()]))
+    while @sockets.next() is some(event) { @handle(take event) }
+    for id in @sessions_with_backlog() { @answer_next_line(id) }
+    @journal.repair()
   }
 
-  server.close_all()
+  @close_all()
 }
 
 fn Server.sessions_with_backlog(self) -> List<SessionId> {
@@ -52,7 +55,8 @@ fn Server.sessions_with_backlog(self) -> List<SessionId> {
 }
 
 fn Server.time_until_work(self) -> Duration {
-  if @sessions_with_backlog().is_empty() { forever } else { 0s }
+  if not @sessions_with_backlog().is_empty() { return 0s }
+  if @journal.needs_repair() { repair_interval } else { forever }
 }
 
 fn Server.handle(edit self, take event: conns.Event<SessionId>) {
@@ -105,8 +109,11 @@ fn Server.answer_next_line(edit self, id: SessionId) {
   if line.trim().is_empty() { return }
 
   // Hanging up keeps a web page from posting commands in the body of a request.
-  command = protocol.parse_command(line) catch _ { return @dismiss(id, "error unknown-command") }
-  @send(id, protocol.respond(@panel, command))
+  reply = protocol.respond(edit @journal, line) catch _ {
+    return @dismiss(id, "error unknown-command")
+  }
+
+  @send(id, reply)
 }
 
 fn Server.send(edit self, id: SessionId, line: Str) {

@@ -1,0 +1,79 @@
+// The journal on disk, and the only path by which a move reaches the panel.
+import bytes
+import error
+import server/wal
+import ./hardware { Hardware }
+import ./interlock { is_safe }
+import ./panel { Move }
+import ./state { Entry, Refusal, State }
+
+// The log is never checkpointed, so that it keeps every move that was ever made.
+pub type Journal { log: wal.BlockingLog, pub readonly state: State }
+
+// Nothing was moved. But if the record `may_remain`, a crash before the disk recovers could lead
+// the next start to replay it.
+pub data WriteFailed { may_remain: Bool }
+
+// Replays the journal in `folder`, or starts a new one, and puts the panel in the state it gives.
+pub fn Journal.open(folder: Path) -> Journal {
+  claim before Hardware.restore(panel) {
+    is_safe(panel) and last wal.BlockingLog.repair returned true
+  }
+
+  var state = State()
+  var log = wal.open_blocking(folder, "journal", record => state.replay(record))
+
+  // After a crash, the last record may have been read back without ever having been synced.
+  if not log.repair() {
+    fail error.other("the replayed journal can't be synced: is the disk full?")
+  }
+
+  Hardware.restore(state.panel)
+  Journal { log, state }
+}
+
+spec fn is_record_of(record: [u8], move: Move) -> Bool {
+  any entry: Entry { bytes.spells(record, entry) and entry.move() == move }
+}
+
+// Checks an entry, syncs it to the journal, and only then carries out its move.
+pub fn Journal.commit(edit self, entry: Entry) {
+  // **Write ahead.** A move is carried out only once its own record has been synced.
+  claim before Hardware.carry_out(move) {
+    last wal.BlockingLog.append(_, record) returned _ and is_record_of(record, move)
+  }
+
+  claim before Hardware.carry_out(move) { is_safe((old @state.panel).after(move)) }
+
+  // Only an entry that a replay will accept is written, and only once.
+  claim before wal.BlockingLog.append(_, record) {
+    bytes.spells(record, entry) and (old @state).refusal(entry) is none
+  }
+
+  claim wal.BlockingLog.append.calls.size <= 1
+
+  // The panel, the state and the journal keep in step.
+  claim succeeds == wal.BlockingLog.append returned _
+  claim if succeeds {
+    @state.moves == old @state.moves + state.moves_in(entry)
+      and Hardware.carry_out.calls.size == state.moves_in(entry).size
+  }
+
+  claim if fails {
+    identical(@state, old @state) and Hardware.carry_out never called
+  }
+
+  if @state.refusal(entry) is some(refusal) { fail refusal }
+  @log.append(entry.to_record()) catch e {
+    Log.line("couldn't write the journal: {e}")
+    fail WriteFailed { may_remain: not e.had_no_effect() }
+  }
+
+  @state.apply(entry)
+  if entry.move() is some(move) { Hardware.carry_out(move) }
+}
+
+// True while the record of a failed write may still be in the file.
+pub fn Journal.needs_repair(self) -> Bool { not @log.is_ok() }
+
+pub fn Journal.repair(edit self) { _ = @log.repair() }
