@@ -1,7 +1,62 @@
-// Reads the words of a command.
+// Reads the words of a command, and the text of a recipe. A move is written the same way in both.
 import ./panel { Kpa, Line, Move, Valve, max_setpoint }
+import ./recipe { Action, Condition, Gauge, Recipe, RecipeName, Step, Steps, max_steps }
 
 pub data BadSyntax { reason: Text }
+
+pub fn parse_recipe(name: RecipeName, text: Str) -> Recipe {
+  var steps = List<Step>()
+  for index, line in text.lines() {
+    (code, _) = line.cut('#')
+    if code.is_blank() { continue }
+    step = parse_step(code.lower_ascii().words().list()) catch bad {
+      fail BadSyntax { reason: "line {index + 1}: {bad.reason}" }
+    }
+
+    steps.push(step)
+  }
+
+  Recipe {
+    name,
+    steps: Steps.of(steps) else fail BadSyntax { reason: "a recipe has 1 to {max_steps} steps" },
+  }
+}
+
+fn parse_step(words: [Str]) -> Step {
+  when_at = words.find("when") else return Step { action: parse_action(words) }
+  action = parse_action(words[..when_at])
+  var conditions = List<Condition>()
+  for clause in words[when_at + 1..].split_where(word => word == "and") {
+    conditions.push(parse_condition(clause))
+  }
+
+  Step { action, conditions }
+}
+
+fn parse_action(words: [Str]) -> Action {
+  if words is not ["wait", ..] { return :move(parse_move(words)) }
+  if words is [_, word] and word.parse_digits(10) is some(n) and u32.of(n) is some(seconds) {
+    return :wait(seconds)
+  }
+
+  fail BadSyntax { reason: "a wait is `wait SECONDS`, with a whole number" }
+}
+
+fn parse_condition(words: [Str]) -> Condition {
+  match words {
+    [valve, "open"] => :open(parse_valve(valve))
+    [valve, "closed"] => :closed(parse_valve(valve))
+    [gauge, "<=", kpa] => :at_most(parse_gauge(gauge), parse_kpa(kpa))
+    [gauge, ">=", kpa] => :at_least(parse_gauge(gauge), parse_kpa(kpa))
+    else => fail BadSyntax {
+      reason: "a condition is `VALVE open`, `VALVE closed`, `GAUGE <= KPA` or `GAUGE >= KPA`",
+    }
+  }
+}
+
+fn parse_gauge(word: Str) -> Gauge {
+  if word == "manifold" { :manifold } else { :regulator(parse_line(word)) }
+}
 
 pub fn parse_move(words: [Str]) -> Move {
   match words {

@@ -1,6 +1,7 @@
-// How the panel, and the reasons for a refusal, are put to a technician.
+// How the panel, a recipe's steps and the reasons for a refusal are put to a technician.
 import ./interlock { Hazard, rated_limit }
 import ./panel { Panel, Valve }
+import ./recipe { Action, Condition, Gauge, Obstacle }
 import ./state { Refusal }
 
 pub fn valves(panel: Panel) -> Text {
@@ -15,6 +16,46 @@ pub fn pressures(panel: Panel) -> Text {
   lines = Valve.all.filter(valve => valve.role is not :outlet)
   setpoints = lines.map(line => "{line.name}={panel.setpoint(line)}").join(" ")
   "manifold={panel.manifold} {setpoints}"
+}
+
+// An action or a condition is worded as it's written in a recipe.
+pub fn action(step_action: Action) -> Text {
+  match step_action {
+    :move(:open(valve)) => "open {valve.name}"
+    :move(:close(valve)) => "close {valve.name}"
+    :move(:set(line, kpa)) => "set {line.name} {kpa}"
+    :wait(seconds) => "wait {seconds}"
+  }
+}
+
+pub fn condition(wanted: Condition) -> Text {
+  match wanted {
+    :open(valve) => "{valve.name} open"
+    :closed(valve) => "{valve.name} closed"
+    :at_most(gauge, kpa) => "{gauge_name(gauge)} <= {kpa}"
+    :at_least(gauge, kpa) => "{gauge_name(gauge)} >= {kpa}"
+  }
+}
+
+fn gauge_name(gauge: Gauge) -> Text {
+  match gauge {
+    :manifold => "manifold"
+    :regulator(line) => line.name
+  }
+}
+
+pub fn obstacle(found: Obstacle, panel: Panel) -> Text {
+  match found {
+    :hazard(danger) => hazard(danger)
+    :unmet(wanted) => {
+      actual: Text = match wanted {
+        :open(valve) | :closed(valve) => position(panel.is_open(valve))
+        :at_most(gauge, _) | :at_least(gauge, _) => "{gauge.reading(panel)}"
+      }
+
+      "needs {condition(wanted)}, but it is {actual}"
+    }
+  }
 }
 
 // The text begins with a code that a script can match on.

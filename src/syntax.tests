@@ -1,0 +1,41 @@
+import ./wording
+
+fn problem_in(text: Str) -> Text {
+  _ = parse_recipe("test", text) catch bad { return bad.reason }
+  "none"
+}
+
+test "a recipe may have comments, blank lines, capitals and CR LF" {
+  text = "# Purge\r\n\r\nOpen Vent  # first\r\nwait 5 when vent open and manifold <= 101"
+  expect parse_recipe("purge", text).steps == [
+    Step { action: :move(:open(:vent)) },
+    Step { action: :wait(5), conditions: [:open(:vent), :at_most(:manifold, 101)] },
+  ]
+}
+
+test "a step reads back from the way it's worded" (step: Step) {
+  var text = wording.action(step.action)
+  for i, condition in step.conditions {
+    text.add(" {if i == 0 { "when" } else { "and" }} {wording.condition(condition)}")
+  }
+
+  expect parse_recipe("test", text).steps == [step]
+}
+
+test "a condition that can't be read is never skipped" {
+  conditions = each("", "vent", "vent shut", "vent open and", "and vent open", "manifold < 5")
+  expect problem_in("wait 1\n\nopen argon when {conditions}").starts_with("line 3: a condition is")
+}
+
+test "a bad action or gauge is reported with its line" {
+  expect problem_in("open argon if vent closed").starts_with("line 1: a move is")
+  expect problem_in("when vent closed").starts_with("line 1: a move is")
+  expect problem_in("wait {each("", "-1", "5s", "4294967296")}").starts_with("line 1: a wait is")
+  expect problem_in("wait 1 when vent <= 5") == "line 1: vent has no regulator"
+}
+
+test "a recipe has from one to a thousand steps" {
+  expect problem_in("# nothing") == "a recipe has 1 to 1000 steps"
+  expect problem_in("wait 1\n".repeat(1000)) == "none"
+  expect problem_in("wait 1\n".repeat(1001)) == "a recipe has 1 to 1000 steps"
+}
