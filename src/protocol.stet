@@ -28,7 +28,7 @@ pub fn respond(edit journal: Journal, line: [u8]) -> Text fails UnknownCommand {
     match e {
       UnknownCommand(unknown) => fail unknown
       BadSyntax(bad) => "error syntax: {bad.reason}"
-      Refusal(reason) => "error {wording.refusal(reason)}"
+      Refusal(reason) => "error {wording.refusal(reason, journal.state.panel)}"
       WriteFailed(failure) => if failure.may_remain {
         "error journal-unsure: nothing was done, but a restart before the disk recovers may do it"
       } else {

@@ -1,3 +1,5 @@
+import ./syntax
+
 test "a replay leaves each valve as its last journaled move did" (moves: List<Move>) {
   var live = State(), replayed = State(), open = Set<Valve>()
   for move in moves {
@@ -22,4 +24,43 @@ test "a record that the controller couldn't have written isn't replayed" {
   expect state.replay(Entry.by_hand(:open(:oxygen)).to_record())
   expect not state.replay(Entry.by_hand(:open(:methane)).to_record())
   expect not state.panel.is_open(:methane)
+}
+
+const open_argon = Entry.step(0, :move(:open(:argon)))
+const close_argon = Entry.step(1, :move(:close(:argon)))
+
+// Loads a recipe of the two steps above, and replays more entries after it.
+fn loaded_then(entries: [Entry]) -> State {
+  var state = State()
+  recipe = syntax.parse_recipe("puff", "open argon when vent closed\nclose argon")
+  expect state.replay(Entry.load(recipe).to_record())
+  for entry in entries { expect state.replay(entry.to_record()) }
+
+  state
+}
+
+test "a replay finds the first unfinished step" {
+  expect loaded_then([]).job?.stage == :ready
+  expect loaded_then([:start]).next_index() == 0
+  expect loaded_then([:start, open_argon, :by_hand(:open(:vent))]).next_index() == 1
+  expect loaded_then([:start, open_argon, close_argon]).job?.stage == :finished
+  expect loaded_then([:start, open_argon, close_argon, :start]).next_index() == 0
+}
+
+test "an abort leaves the valves as they are" {
+  state = loaded_then([:start, open_argon, :abort])
+  expect state.job?.stage == :ready and state.panel.is_open(:argon)
+}
+
+test "a step can't be skipped, repeated or swapped for another" {
+  expect loaded_then([]).refusal(open_argon) == :out_of_turn
+  expect loaded_then([:start]).refusal(close_argon) == :out_of_turn
+  expect loaded_then([:start, open_argon]).refusal(open_argon) == :out_of_turn
+  expect loaded_then([:start]).refusal(:step(0, :move(:open(:oxygen)))) == :out_of_turn
+}
+
+test "a failing interlock stops a start, and a step" {
+  blocked = Refusal.blocked(0, :unmet(:closed(:vent)))
+  expect loaded_then([:by_hand(:open(:vent))]).refusal(:start) == blocked
+  expect loaded_then([:start, :by_hand(:open(:vent))]).refusal(open_argon) == blocked
 }

@@ -59,9 +59,14 @@ pub fn obstacle(found: Obstacle, panel: Panel) -> Text {
 }
 
 // The text begins with a code that a script can match on.
-pub fn refusal(reason: Refusal) -> Text {
+pub fn refusal(reason: Refusal, panel: Panel) -> Text {
   match reason {
     :hazard(found) => "interlock: {hazard(found)}"
+    :blocked(index, found) => "interlock: step {index + 1}: {obstacle(found, panel)}"
+    :no_recipe => "no-recipe: load one first"
+    :underway => "underway: finish or abort the recipe first"
+    :not_underway => "not-underway: no recipe is underway"
+    :out_of_turn => "out-of-turn: that isn't the recipe's next step"
   }
 }
 
