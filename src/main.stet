@@ -1,4 +1,4 @@
-// gas-journal --listen HOST:PORT [--data DIR]
+// gas-journal --listen HOST:PORT [--data DIR] [--recipes DIR]
 //
 // Controls a simulated gas-handling panel. README.md lists the commands.
 import cli
@@ -7,6 +7,7 @@ import serving
 import system
 import tasks
 import server/config
+import ./controller { Controller }
 import ./hardware { Hardware, SimulatedPanel }
 import ./journal { Journal }
 import ./server { Server }
@@ -14,6 +15,7 @@ import ./server { Server }
 data Options is cli.Cli {
   listen: net.Address,  // where technicians connect
   data: cli.File?,      // the folder that holds the journal (data by default)
+  recipes: cli.File?,   // the folder that holds the recipes (recipes by default)
 }
 
 // Nothing but the journal drives the panel.
@@ -24,16 +26,16 @@ claim never uses Hardware.restore except [Journal.open]
 // journal is damaged, and 1 for any other failure.
 fn main() {
   system.private_file_modes()
-  Options { listen: address, data } = cli.read<Options>("gas-journal")
+  Options { listen: address, data, recipes } = cli.read<Options>("gas-journal")
   config.reserve_port(address.host, address.port)
   with Hardware = SimulatedPanel() {
-    journal = Journal.open(data?.path() else "data")
+    controller = Controller(Journal.open(data?.path() else "data"))
 
     _serving = serving.begin()
     listener = net.listen(address.host, address.port)
     port = LocalPort.of_conn(listener) else Int(address.port)
     Console.line("listening on {address.line_with_port(port)}")
-    var server = Server(take journal)
+    var server = Server(take controller, recipes?.path() else "recipes")
     tasks.cancel_when(() => server.serve(listener), () => { _ = Signal.wait_for_term() })
   }
 }

@@ -1,6 +1,7 @@
 // These tests run the real main on a simulated network, disk and clock.
 import server/scenarios {
   checkpoint, close, kill, power_loss, send_sigterm, set_disk_fault, start, wait, write_bytes,
+  write_file,
 }
 
 with scenarios
@@ -8,8 +9,23 @@ with scenarios
 const all_closed = "ok oxygen=closed nitrous=closed methane=closed hydrogen=closed "
   + "nitrogen=closed argon=closed vent=closed vacuum=closed"
 
+const methane_in_air: [u8] = embed "../recipes/methane-in-air.recipe"
+const purge: [u8] = embed "../recipes/purge.recipe"
+
+const top_up = """
+  set argon 300
+  open argon when vent closed
+  wait 60 when argon open
+  close argon
+  """
+
 fn with_server(scene: fn()) {
-  scenarios.run(main, settings: ["--listen", "127.0.0.1:8090"], scene)
+  files: [(Str, [u8])] = [
+    ("recipes/methane-in-air.recipe", methane_in_air),
+    ("recipes/purge.recipe", purge),
+    ("recipes/top-up.recipe", top_up.bytes),
+  ]
+  scenarios.run(main, settings: ["--listen", "127.0.0.1:8090"], files: files, scene)
 }
 
 // Sends text on the named connection, which stays open, and returns what arrives within a second.
@@ -146,5 +162,58 @@ test "whatever fails, a move that was confirmed is kept" {
 
     restart_after(:power_loss)
     expect open_valves() == before
+  })
+}
+
+fn start_recipe(name: Str) {
+  expect ask("load {name}") == "ok ready {name}"
+  expect ask("start").starts_with("ok running {name} step 1/")
+}
+
+test "the sample recipes run to their ends" {
+  with_server(() => {
+    for (name, pressure) in [("methane-in-air", 1000), ("purge", 101)] {
+      start_recipe(name)
+      wait(20s)
+      expect ask("status") == "ok finished {name}"
+      expect ask("pressures").starts_with("ok manifold={pressure} ")
+      expect open_valves() == []
+    }
+  })
+}
+
+test "a wait takes its whole time, and nothing replaces the recipe meanwhile" {
+  with_server(() => {
+    start_recipe("top-up")
+    expect ask("load purge") == "error underway: finish or abort the recipe first"
+    expect ask("start") == "error underway: finish or abort the recipe first"
+    wait(60s)
+    expect ask("status") == "ok running top-up step 3/4 (wait 60)"
+    wait(2s)
+    expect ask("status") == "ok finished top-up"
+  })
+}
+
+test "a recipe holds at a step whose interlock fails" {
+  with_server(() => {
+    _ = ask("open vent")
+    start_recipe("top-up")
+    wait(5s)
+    expect ask("status")
+      == "ok held top-up step 2/4 (open argon): needs vent closed, but it is open"
+    expect open_valves() == ["vent"]
+  })
+}
+
+test "a recipe that can't be loaded says why, and can't be started" {
+  with_server(() => {
+    write_file("recipes/typo.recipe", "\u{feff}open argon\nset vent 3\n")
+    write_file("recipes/huge.recipe", "#".repeat((1 << 20) + 1))
+    expect ask("load typo") == "error recipe: typo.recipe: line 2: vent has no regulator"
+    expect ask("load absent") == "error recipe: absent.recipe: no such file or folder"
+    expect ask("load huge").starts_with("error recipe: huge.recipe: ")
+    expect ask("load ../data/journal").starts_with("error syntax: a recipe's name is")
+    expect ask("status") == "ok empty"
+    expect ask("start") == "error no-recipe: load one first"
   })
 }

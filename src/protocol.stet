@@ -1,12 +1,15 @@
 // The line protocol: what a technician may send, and the reply to each command.
+import ./controller { Controller }
 import ./hardware { Hardware }
-import ./journal { Journal, WriteFailed }
+import ./journal { WriteFailed }
 import ./panel { Move }
+import ./recipe { RecipeName }
+import ./recipe_files { BadRecipe }
 import ./state { Refusal }
 import ./syntax { BadSyntax }
 import ./wording
 
-type Command = valves | pressures | move(Move)
+type Command = valves | pressures | status | move(Move) | load(RecipeName) | start
 
 // The line doesn't begin with a command, so its sender may be speaking some other protocol.
 pub data UnknownCommand {}
@@ -17,18 +20,23 @@ fn parse_command(line: [u8]) -> Command {
   match words {
     ["valves"] => :valves
     ["pressures"] => :pressures
+    ["status"] => :status
+    ["start"] => :start
+    ["load", ..] => :load(syntax.parse_recipe_name(words[1..]))
     ["open" | "close" | "set", ..] => :move(syntax.parse_move(words))
     else => fail UnknownCommand {}
   }
 }
 
 // Carries out the command on a line, and returns its one line of reply.
-pub fn respond(edit journal: Journal, line: [u8]) -> Text fails UnknownCommand {
-  run(edit journal, parse_command(line)) catch e {
+pub fn respond(edit controller: Controller, recipes: Path, line: [u8]) -> Text
+    fails UnknownCommand {
+  run(edit controller, recipes, parse_command(line)) catch e {
     match e {
       UnknownCommand(unknown) => fail unknown
       BadSyntax(bad) => "error syntax: {bad.reason}"
-      Refusal(reason) => "error {wording.refusal(reason, journal.state.panel)}"
+      BadRecipe(bad) => "error recipe: {bad.reason}"
+      Refusal(reason) => "error {wording.refusal(reason, controller.state().panel)}"
       WriteFailed(failure) => if failure.may_remain {
         "error journal-unsure: nothing was done, but a restart before the disk recovers may do it"
       } else {
@@ -38,13 +46,18 @@ pub fn respond(edit journal: Journal, line: [u8]) -> Text fails UnknownCommand {
   }
 }
 
-fn run(edit journal: Journal, command: Command) -> Text {
+fn run(edit controller: Controller, recipes: Path, command: Command) -> Text {
   match command {
-    :valves => "ok {wording.valves(Hardware.read())}"
-    :pressures => "ok {wording.pressures(Hardware.read())}"
+    :valves => return "ok {wording.valves(Hardware.read())}"
+    :pressures => return "ok {wording.pressures(Hardware.read())}"
     :move(move) => {
-      journal.commit(:by_hand(move))
-      "ok manifold={Hardware.read().manifold}"
+      controller.move_by_hand(move)
+      return "ok manifold={Hardware.read().manifold}"
     }
+    :status => {}
+    :load(name) => controller.load(recipe_files.read(recipes, name))
+    :start => controller.start()
   }
+
+  "ok {wording.status(controller)}"
 }

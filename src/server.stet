@@ -1,14 +1,13 @@
-// The event loop, which serves all the technicians' connections from one task.
+// The event loop, which serves all the technicians and runs the recipe from one task.
 import conns { Conns }
 import net
 import streams { LineReader }
 import tasks
-import ./journal { Journal }
+import ./controller { Controller }
 import ./protocol
 
 const max_line_bytes = 256  // This includes the line ending.
 const max_sessions = 256
-const repair_interval = 1s
 
 const limits = conns.Limits {
   max_unsent_bytes: 1 << 20,
@@ -28,13 +27,16 @@ type Session {
 }
 
 pub type Server {
-  journal: Journal,
+  controller: Controller,
+  recipes: Path,
   sockets: Conns<SessionId> = Conns.new(limits),
   sessions: Map<SessionId, Session> = Map(),
   next_id: SessionId = 0,
 }
 
-pub fn Server.new(take journal: Journal) -> Server { Server { journal } }
+pub fn Server.new(take controller: Controller, recipes: Path) -> Server {
+  Server { controller, recipes }
+}
 
 // Serves until the task is canceled. Each round answers at most one line from each session, so a
 // client that sends thousands at once can't keep the others waiting.
@@ -44,7 +46,7 @@ pub fn Server.serve(edit self, listener: net.Conn) {
     tasks.limit_waits(timeout, () => @sockets.wait_and_accept([listener.id()]))
     while @sockets.next() is some(event) { @handle(take event) }
     for id in @sessions_with_backlog() { @answer_next_line(id) }
-    @journal.repair()
+    @controller.tick()
   }
 
   @close_all()
@@ -55,8 +57,7 @@ fn Server.sessions_with_backlog(self) -> List<SessionId> {
 }
 
 fn Server.time_until_work(self) -> Duration {
-  if not @sessions_with_backlog().is_empty() { return 0s }
-  if @journal.needs_repair() { repair_interval } else { forever }
+  if @sessions_with_backlog().is_empty() { @controller.time_until_tick() } else { 0s }
 }
 
 fn Server.handle(edit self, take event: conns.Event<SessionId>) {
@@ -109,7 +110,7 @@ fn Server.answer_next_line(edit self, id: SessionId) {
   if line.trim().is_empty() { return }
 
   // Hanging up keeps a web page from posting commands in the body of a request.
-  reply = protocol.respond(edit @journal, line) catch _ {
+  reply = protocol.respond(edit @controller, @recipes, line) catch _ {
     return @dismiss(id, "error unknown-command")
   }
 

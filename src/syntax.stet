@@ -4,6 +4,11 @@ import ./recipe { Action, Condition, Gauge, Recipe, RecipeName, Step, Steps, max
 
 pub data BadSyntax { reason: Text }
 
+pub fn parse_recipe_name(words: [Str]) -> RecipeName {
+  if words is [word] and RecipeName.of(word) is some(name) { return name }
+  fail BadSyntax { reason: "a recipe's name is up to 64 letters, digits, dashes and underscores" }
+}
+
 pub fn parse_recipe(name: RecipeName, text: Str) -> Recipe {
   var steps = List<Step>()
   for index, line in text.lines() {

@@ -1,4 +1,5 @@
 // How the panel, a recipe's steps and the reasons for a refusal are put to a technician.
+import ./controller { Controller, Mode }
 import ./interlock { Hazard, rated_limit }
 import ./panel { Panel, Valve }
 import ./recipe { Action, Condition, Gauge, Obstacle }
@@ -16,6 +17,34 @@ pub fn pressures(panel: Panel) -> Text {
   lines = Valve.all.filter(valve => valve.role is not :outlet)
   setpoints = lines.map(line => "{line.name}={panel.setpoint(line)}").join(" ")
   "manifold={panel.manifold} {setpoints}"
+}
+
+// For a recipe that has stopped, this names the condition that fails now, so that a technician can
+// see when a correction has worked.
+pub fn status(controller: Controller) -> Text {
+  current = controller.state()
+  job = current.job else return "empty"
+  name = job.recipe.name
+  match job.stage {
+    :ready => "ready {name}"
+    :finished => "finished {name}"
+    :underway(index) => {
+      step = job.recipe.steps[index]
+      place = "step {index + 1}/{job.recipe.steps.size} ({action(step.action)})"
+      summary = "{mode_name(controller.mode)} {name} {place}"
+      found = step.obstacle(current.panel) else return summary
+      "{summary}: {obstacle(found, current.panel)}"
+    }
+  }
+}
+
+table mode_name(mode: Mode) -> Str {
+  :idle        => "idle"
+  :running(_)  => "running"
+  :paused      => "paused"
+  :held        => "held"
+  :stalled     => "stalled"
+  :interrupted => "interrupted"
 }
 
 // An action or a condition is worded as it's written in a recipe.

@@ -1,0 +1,19 @@
+# 2% methane, 21% oxygen and the rest nitrogen, blended by partial pressure to 1000 kPa.
+set methane 20
+set nitrogen 790
+set oxygen 1000
+
+# Start from an empty, sealed manifold.
+open vacuum when vent closed
+wait 5 when manifold <= 0
+close vacuum
+
+open methane when manifold <= 0 and methane >= 20 and methane <= 20 and vacuum closed and vent closed
+close methane
+
+# Dilute the fuel before any oxygen goes in.
+open nitrogen when manifold >= 20 and manifold <= 20 and nitrogen >= 790 and nitrogen <= 790
+close nitrogen
+
+open oxygen when manifold >= 790 and manifold <= 790 and oxygen >= 1000
+close oxygen

@@ -1,0 +1,93 @@
+// Runs the loaded recipe a step at a time, and decides when it has to stop.
+import ./journal { Journal }
+import ./panel { Move }
+import ./recipe { Action, Recipe }
+import ./state { State, can_take_next_step }
+
+// The time that a recipe allows before each move, for the panel to settle after the last one.
+const settling_time = 500ms
+const repair_interval = 1s
+
+pub type Mode =
+  | idle                         // No recipe is underway.
+  | running(due: MonotonicTime)  // The next step finishes at this time.
+  | paused
+  | held         // The next step's interlock failed.
+  | stalled      // The next step couldn't be journaled.
+  | interrupted  // The recipe was underway when the controller last stopped.
+
+pub type Controller { journal: Journal, pub readonly mode: Mode }
+  // **Interlocked steps.** A recipe is never running at a step whose interlock fails.
+  claim if @mode is :running(_) { can_take_next_step(@journal.state) }
+
+pub fn Controller.new(take journal: Journal) -> Controller {
+  claim not result.is_running()
+
+  mode: Mode = if journal.state.next_index() is none { :idle } else { :interrupted }
+  Controller { journal, mode }
+}
+
+pub fn Controller.state(self) -> read State { @journal.state }
+
+pub fn Controller.is_running(self) -> Bool { @mode is :running(_) }
+
+// A hand move pauses a running recipe, which could otherwise undo it a moment later.
+pub fn Controller.move_by_hand(edit self, move: Move) {
+  claim if succeeds { not @is_running() } else { @mode == old @mode }
+
+  @journal.commit(:by_hand(move))
+  if @mode is :running(_) { @mode = :paused }
+}
+
+pub fn Controller.load(edit self, recipe: Recipe) {
+  claim @mode == old @mode
+
+  @journal.commit(:load(recipe))
+}
+
+pub fn Controller.start(edit self) {
+  @journal.commit(:start)
+  @mode = mode_for_next_step(@journal.state, Clock.monotonic())
+}
+
+// Does whatever is due. The event loop calls this in every round.
+pub fn Controller.tick(edit self) {
+  // A recipe that has stopped stays stopped, and moves nothing.
+  claim if not (old self).is_running() { @mode == old @mode and Journal.commit never called }
+
+  @journal.repair()
+  :running(due) = @mode else return
+  if Clock.monotonic() < due { return }
+
+  index = @journal.state.next_index() else panic("a running recipe is underway")
+  action = @journal.state.next_step()?.action else panic("a running recipe has a next step")
+  @journal.commit(:step(index, action)) catch e {
+    match e {
+      journal.WriteFailed(_) => @mode = :stalled
+      state.Refusal(_) => panic("a running step's interlock holds")
+    }
+
+    return
+  }
+
+  @mode = mode_for_next_step(@journal.state, Clock.monotonic())
+}
+
+pub fn Controller.time_until_tick(self) -> Duration {
+  until_step = if @mode is :running(due) { max(due - Clock.monotonic(), 0s) } else { forever }
+  if @journal.needs_repair() { min(until_step, repair_interval) } else { until_step }
+}
+
+fn mode_for_next_step(current: State, now: MonotonicTime) -> Mode {
+  claim (result is :running(_)) == can_take_next_step(current)
+
+  step = current.next_step() else return :idle
+  if current.next_step_refusal() is none { :running(now + duration_of(step.action)) } else { :held }
+}
+
+fn duration_of(action: Action) -> Duration {
+  match action {
+    :move(_) => settling_time
+    :wait(seconds) => Duration.from_seconds(seconds)
+  }
+}
