@@ -2,7 +2,7 @@
 import ./journal { Journal }
 import ./panel { Move }
 import ./recipe { Action, Recipe }
-import ./state { State, can_take_next_step }
+import ./state { Refusal, State, can_take_next_step }
 
 // The time that a recipe allows before each move, for the panel to settle after the last one.
 const settling_time = 500ms
@@ -48,6 +48,37 @@ pub fn Controller.load(edit self, recipe: Recipe) {
 pub fn Controller.start(edit self) {
   @journal.commit(:start)
   @mode = mode_for_next_step(@journal.state, Clock.monotonic())
+}
+
+// A pause isn't journaled, so it works even when the disk doesn't.
+pub fn Controller.pause(edit self) {
+  claim not @is_running()
+
+  if @journal.state.next_index() is none { fail Refusal.not_underway }
+  if @mode is :running(_) { @mode = :paused }
+}
+
+// Picks up at the first unfinished step. A wait that was cut short starts over.
+pub fn Controller.resume(edit self) {
+  // **Resuming.** A recipe resumes exactly when its first unfinished step's interlock holds.
+  claim succeeds == can_take_next_step(old @journal.state)
+  claim @is_running() == succeeds
+  claim identical(@journal.state, old @journal.state)
+
+  if @journal.state.next_step_refusal() is some(refusal) { fail refusal }
+  if @mode is not :running(_) {
+    @mode = mode_for_next_step(@journal.state, Clock.monotonic())
+  }
+}
+
+// Gives up the recipe, and leaves the valves as they are. If that can't be journaled, the recipe
+// still stops.
+pub fn Controller.abort(edit self) {
+  claim not @is_running()
+
+  @pause()
+  @journal.commit(:abort)
+  @mode = :idle
 }
 
 // Does whatever is due. The event loop calls this in every round.

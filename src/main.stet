@@ -11,6 +11,7 @@ import ./controller { Controller }
 import ./hardware { Hardware, SimulatedPanel }
 import ./journal { Journal }
 import ./server { Server }
+import ./wording
 
 data Options is cli.Cli {
   listen: net.Address,  // where technicians connect
@@ -30,6 +31,7 @@ fn main() {
   config.reserve_port(address.host, address.port)
   with Hardware = SimulatedPanel() {
     controller = Controller(Journal.open(data?.path() else "data"))
+    if controller.mode is :interrupted { Log.line("recipe: {wording.status(controller)}") }
 
     _serving = serving.begin()
     listener = net.listen(address.host, address.port)

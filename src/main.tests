@@ -217,3 +217,113 @@ test "a recipe that can't be loaded says why, and can't be started" {
     expect ask("start") == "error no-recipe: load one first"
   })
 }
+
+// Starts top-up, and returns once it's in its wait, with argon open.
+fn start_top_up_until_wait() {
+  start_recipe("top-up")
+  wait(2s)
+  expect ask("status") == "ok running top-up step 3/4 (wait 60)"
+}
+
+test "a paused recipe moves nothing, and its wait starts over when it's resumed" {
+  with_server(() => {
+    start_top_up_until_wait()
+    wait(50s)
+    expect ask("pause") == "ok paused top-up step 3/4 (wait 60)"
+    wait(5m)
+    expect open_valves() == ["argon"]
+
+    expect ask("resume") == "ok running top-up step 3/4 (wait 60)"
+    wait(59s)
+    expect ask("resume") == "ok running top-up step 3/4 (wait 60)"  // This changes nothing.
+    wait(2s)
+    expect ask("status") == "ok finished top-up"
+  })
+}
+
+test "a hand move pauses a running recipe, unless the move is refused" {
+  with_server(() => {
+    start_top_up_until_wait()
+    expect ask("set argon 5000").starts_with("error interlock")
+    expect ask("status").starts_with("ok running")
+    expect ask("close argon") == "ok manifold=300"
+    expect ask("status")
+      == "ok paused top-up step 3/4 (wait 60): needs argon open, but it is closed"
+  })
+}
+
+test "an interrupted recipe is reported, and waits to be resumed" {
+  with_server(() => {
+    start_top_up_until_wait()
+    write_file("recipes/top-up.recipe", "open oxygen")  // The run keeps the steps that it loaded.
+    since = checkpoint()
+    restart_after(each(Stop.all))
+    expect since.was_logged("interrupted top-up step 3/4 (wait 60)")
+
+    wait(5m)
+    expect ask("status") == "ok interrupted top-up step 3/4 (wait 60)"
+    expect open_valves() == ["argon"]
+
+    expect ask("resume") == "ok running top-up step 3/4 (wait 60)"
+    wait(61s)
+    expect ask("status") == "ok finished top-up"
+    expect open_valves() == []
+  })
+}
+
+test "a resume names the failing condition, and works after a hand correction" {
+  with_server(() => {
+    start_top_up_until_wait()
+    _ = ask("close argon")
+    restart_after(:power_loss)
+    expect ask("resume") == "error interlock: step 3: needs argon open, but it is closed"
+
+    _ = ask("open argon")
+    wait(5m)
+    expect ask("status") == "ok interrupted top-up step 3/4 (wait 60)"
+    expect ask("resume") == "ok running top-up step 3/4 (wait 60)"
+  })
+}
+
+test "an aborted recipe stays aborted after a crash" {
+  with_server(() => {
+    start_top_up_until_wait()
+    expect ask("abort") == "ok ready top-up"
+    restart_after(:power_loss)
+    for command in ["pause", "resume", "abort"] {
+      expect ask(command) == "error not-underway: no recipe is underway"
+    }
+
+    expect open_valves() == ["argon"]
+  })
+}
+
+test "a recipe stalls when the journal can't be written, and can still be stopped" {
+  with_server(() => {
+    start_top_up_until_wait()
+    set_disk_fault(each(:full, :error))
+    expect ask("pause").starts_with("ok paused")
+    expect ask("resume").starts_with("ok running")
+    expect ask("abort").starts_with("error journal")
+    expect ask("status").starts_with("ok paused")
+
+    expect ask("resume").starts_with("ok running")
+    wait(62s)
+    set_disk_fault(:ok)
+    wait(5s)
+    expect ask("status") == "ok stalled top-up step 3/4 (wait 60)"
+    expect ask("resume").starts_with("ok running")
+  })
+}
+
+test "whatever fails during a recipe, it can be resumed to the right end" {
+  with_server(() => {
+    start_recipe("methane-in-air")
+    simulate(() => wait(13s))
+    _ = ask("resume")
+    wait(13s)
+    expect ask("status") == "ok finished methane-in-air"
+    expect ask("pressures").starts_with("ok manifold=1000 ")
+    expect open_valves() == []
+  })
+}

@@ -9,7 +9,16 @@ import ./state { Refusal }
 import ./syntax { BadSyntax }
 import ./wording
 
-type Command = valves | pressures | status | move(Move) | load(RecipeName) | start
+type Command =
+  | valves
+  | pressures
+  | status
+  | move(Move)
+  | load(RecipeName)
+  | start
+  | pause
+  | resume
+  | abort
 
 // The line doesn't begin with a command, so its sender may be speaking some other protocol.
 pub data UnknownCommand {}
@@ -22,6 +31,9 @@ fn parse_command(line: [u8]) -> Command {
     ["pressures"] => :pressures
     ["status"] => :status
     ["start"] => :start
+    ["pause"] => :pause
+    ["resume"] => :resume
+    ["abort"] => :abort
     ["load", ..] => :load(syntax.parse_recipe_name(words[1..]))
     ["open" | "close" | "set", ..] => :move(syntax.parse_move(words))
     else => fail UnknownCommand {}
@@ -57,6 +69,9 @@ fn run(edit controller: Controller, recipes: Path, command: Command) -> Text {
     :status => {}
     :load(name) => controller.load(recipe_files.read(recipes, name))
     :start => controller.start()
+    :pause => controller.pause()
+    :resume => controller.resume()
+    :abort => controller.abort()
   }
 
   "ok {wording.status(controller)}"
