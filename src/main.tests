@@ -67,11 +67,11 @@ test "a shutdown doesn't wait long for an idle technician" {
   })
 }
 
-// Sends one command on a connection of its own, and returns the reply.
+// Sends one command on a connection of its own, and returns the reply without any events.
 fn ask(command: Str) -> Text {
-  reply = send(command, "{command}\n")
+  received = send(command, "{command}\n")
   close(command)
-  reply.trim_end()
+  received.lines().filter(line => not line.starts_with("event ")).join("\n")
 }
 
 fn open_valves() -> List<Text> {
@@ -325,5 +325,27 @@ test "whatever fails during a recipe, it can be resumed to the right end" {
     expect ask("status") == "ok finished methane-in-air"
     expect ask("pressures").starts_with("ok manifold=1000 ")
     expect open_valves() == []
+  })
+}
+
+test "every technician hears when a running recipe stops" {
+  with_server(() => {
+    expect send("watcher", "load top-up\nstart\n")
+      == "ok ready top-up\nok running top-up step 1/4 (set argon 300)\n"
+    wait(2s)
+    paused = "paused top-up step 3/4 (wait 60)\n"
+    expect send("ann", "pause\nresume\n")
+      == "ok {paused}event {paused}ok running top-up step 3/4 (wait 60)\n"
+    wait(62s)
+    expect send("watcher", "") == "event {paused}event finished top-up\n"
+    expect send("newcomer", "") == ""
+  })
+}
+
+test "a technician who connects after a crash is told of the interrupted recipe" {
+  with_server(() => {
+    start_top_up_until_wait()
+    restart_after(:kill)
+    expect send("ann", "") == "event interrupted top-up step 3/4 (wait 60)\n"
   })
 }

@@ -58,6 +58,9 @@ pub fn respond(edit controller: Controller, recipes: Path, line: [u8]) -> Text
   }
 }
 
+// The one kind of line that isn't a reply.
+pub fn event(controller: Controller) -> Text { "event {wording.status(controller)}" }
+
 fn run(edit controller: Controller, recipes: Path, command: Command) -> Text {
   match command {
     :valves => return "ok {wording.valves(Hardware.read())}"

@@ -32,6 +32,7 @@ pub type Server {
   sockets: Conns<SessionId> = Conns.new(limits),
   sessions: Map<SessionId, Session> = Map(),
   next_id: SessionId = 0,
+  was_running: Bool = false,
 }
 
 pub fn Server.new(take controller: Controller, recipes: Path) -> Server {
@@ -45,8 +46,13 @@ pub fn Server.serve(edit self, listener: net.Conn) {
     timeout = @time_until_work()
     tasks.limit_waits(timeout, () => @sockets.wait_and_accept([listener.id()]))
     while @sockets.next() is some(event) { @handle(take event) }
-    for id in @sessions_with_backlog() { @answer_next_line(id) }
+    for id in @sessions_with_backlog() {
+      @answer_next_line(id)
+      @announce_if_stopped()
+    }
+
     @controller.tick()
+    @announce_if_stopped()
   }
 
   @close_all()
@@ -85,6 +91,7 @@ fn Server.admit(edit self, take socket: net.Conn) {
   @next_id += 1
   if not @sockets.add(id, take socket) { return }
   @sessions[id] = Session { last_heard: Clock.monotonic() }
+  if @controller.is_waiting_for_technician() { @send(id, protocol.event(@controller)) }
 
   if @sessions.size > max_sessions {
     heard = @sessions.map((other, session) => (session.last_heard, other))
@@ -115,6 +122,15 @@ fn Server.answer_next_line(edit self, id: SessionId) {
   }
 
   @send(id, reply)
+}
+
+// Tells every technician when a running recipe has finished or stopped.
+fn Server.announce_if_stopped(edit self) {
+  is_running = @controller.is_running()
+  if replace(edit @was_running, is_running) and not is_running {
+    event = protocol.event(@controller)
+    for id in @sessions.keys() { @send(id, event) }
+  }
 }
 
 fn Server.send(edit self, id: SessionId, line: Str) {
