@@ -1,0 +1,220 @@
+// Scripted technicians drive the event loop over simulated sockets, while a stand-in for the panel
+// watches what the controller does to it.
+import bytes
+import fake_net
+import sim
+import system { FakeDisk, FakeLog }
+import test_peers { Client, Step, with_peers }
+import server/wal
+import ./hardware { Hardware }
+import ./journal { Journal }
+import ./panel { Move, Panel, Valve }
+import ./state { Entry }
+
+// It keeps its own account of the valves, and outlasts a crash of the controller.
+shared type WatchedPanel {
+  open: Set<Valve> = Set(),
+  setpoints: Map<Valve, Int> = Map(),
+  moves: List<Move> = [],
+  gauges: Panel = Panel(),
+}
+
+WatchedPanel is Hardware {
+  fn restore(edit self, panel: Panel) {
+    @open = Set.of(Valve.all.filter(valve => panel.is_open(valve)))
+    @setpoints = Map.of(Valve.all, valve => (valve, Int(panel.setpoint(valve))))
+    @gauges = panel
+  }
+
+  fn carry_out(edit self, move: Move) {
+    match move {
+      :open(valve) => _ = @open.add(valve)
+      :close(valve) => _ = @open.swap_remove(valve)
+      :set(line, kpa) => @setpoints[line] = kpa
+    }
+
+    @moves.push(move)
+    @gauges = @gauges.after(move)
+  }
+
+  fn read(self) -> Panel { @gauges }
+}
+
+fn WatchedPanel.is_safe(self) -> Bool {
+  has_oxidizer = @open.has(:oxygen) or @open.has(:nitrous)
+  has_fuel = @open.has(:methane) or @open.has(:hydrogen)
+  not (has_oxidizer and has_fuel) and @open.all(valve => (@setpoints.get(valve) else 0) <= 1000)
+}
+
+fn disk_with_recipe() -> FakeDisk {
+  var disk = FakeDisk.new()
+  disk.write_file("recipes/blend.recipe", "open methane\nclose methane\nopen oxygen\nclose oxygen")
+  disk
+}
+
+with fake_net,
+  Hardware = WatchedPanel {},
+  Log = FakeLog.new(),
+  Fs, Disk, FileInfo, FileControl = disk_with_recipe()
+
+const port = 7000
+
+fn run_controller() {
+  var server = Server(Controller(Journal.open("data")), "recipes")
+  server.serve(net.listen("127.0.0.1", port))
+}
+
+// Connects just after the controller starts, and then takes the steps.
+fn technician(name: Str, steps: [Step]) -> Client {
+  Client { name, steps: [Step { after_ms: 10, action: :dial(port) }] + steps }
+}
+
+fn say(after_ms: Int, command: Str) -> Step { test_peers.send(after_ms, "{command}\n") }
+
+// Runs the controller beside the technicians, and returns the lines that they receive.
+fn play(duration: Duration, technicians: [Client]) -> List<Text> {
+  var heard = List<Text>()
+  _ = always(
+    () => Hardware.is_safe(),
+    () => with_peers(
+      duration,
+      [],
+      technicians,
+      (event, received) => {
+        while test_peers.read_line(edit received) is some(line) {
+          heard.push("{event.peer}: {line.utf8_lossy()}")
+        }
+
+        []
+      },
+      () => run_controller() catch e { Log.line("the controller didn't start: {e}") },
+    ),
+  )
+  heard
+}
+
+test "a session crashes mid-recipe, and the next corrects the panel and resumes" {
+  crash = Step { after_ms: 1200, action: :kill }
+  _ = play(1m, [technician("ann", [say(0, "load blend"), say(0, "start"), crash])])
+  expect Hardware.moves == [:open(:methane), :close(:methane)]
+  Disk.restart(each(0..4))
+
+  commands = ["open hydrogen", "resume", "close hydrogen", "resume"]
+  expect play(1m, [technician("bo", commands.map(command => say(1000, command)))]) == [
+    "bo: event interrupted blend step 3/4 (open oxygen)",
+    "bo: ok manifold=101",
+    "bo: error interlock: step 3: oxidizer oxygen and fuel hydrogen would be open together",
+    "bo: ok manifold=101",
+    "bo: ok running blend step 3/4 (open oxygen)",
+    "bo: event finished blend",
+  ]
+  expect Hardware.moves[2..]
+    == [:open(:hydrogen), :close(:hydrogen), :open(:oxygen), :close(:oxygen)]
+}
+
+fn journaled_moves() -> List<Move> {
+  var moves = List<Move>()
+  wal.read("data", "journal", record => {
+    entry = bytes.try_decode<Entry>(record) else return false
+    if entry.move() is some(move) { moves.push(move) }
+    true
+  }) catch e {
+    expect e.cause is :missing  // A crash can come before the journal has been created.
+  }
+
+  moves
+}
+
+const blend_moves: List<Move> = [:open(:methane), :close(:methane), :open(:oxygen), :close(:oxygen)]
+
+test "wherever the power fails, each move that was made is journaled, and no step is repeated" {
+  _ = play(1s, [technician("ann", [say(0, "load blend"), say(0, "start"), say(0, "pause")])])
+  Disk.restart(0)
+
+  Disk.power_loss_after = each(0..24)
+  _ = play(5s, [technician("ann", [say(0, "resume")])])
+  Disk.restart(each(0..4))
+  journaled = journaled_moves()
+  expect Hardware.moves == journaled.first_items(Hardware.moves.size)
+
+  Hardware.moves.clear()
+  expect play(5s, [technician("bo", [say(0, "resume"), say(3000, "status")])]).last()
+    == "bo: ok finished blend"
+  expect journaled + Hardware.moves == blend_moves
+  expect journaled_moves() == blend_moves
+}
+
+table Command    | text: Str {
+  open_oxygen    | "open oxygen"
+  close_oxygen   | "close oxygen"
+  open_nitrous   | "open nitrous"
+  open_methane   | "open methane"
+  close_methane  | "close methane"
+  open_hydrogen  | "open hydrogen"
+  close_hydrogen | "close hydrogen"
+  raise_oxygen   | "set oxygen 1001"
+  lower_oxygen   | "set oxygen 1000"
+  load           | "load blend"
+  start          | "start"
+  pause          | "pause"
+  resume         | "resume"
+  abort          | "abort"
+}
+
+type Delay = Int where 0 <= it <= 600
+type Script = List<(Delay, Command)> where it.size <= 12
+type CrashTime = Int where 0 <= it <= 5000
+
+fn scripted(name: Str, script: Script) -> Client {
+  technician(name, script.map(((delay, command)) => say(delay, command.text)))
+}
+
+test "whatever technicians do around a recipe and a crash, the panel is safe and matches the journal" (
+  ann: Script,
+  bo: Script,
+  crash_ms: CrashTime,
+) {
+  operator = technician("cy", [say(0, "load blend"), say(0, "start"), say(700, "resume")])
+  for _ in 0..2 {
+    crash = Client { name: "power", steps: [Step { after_ms: crash_ms, action: :kill }] }
+    _ = play(1m, [scripted("ann", ann), scripted("bo", bo), operator, crash])
+    Disk.restart(crash_ms)
+    expect journaled_moves() == Hardware.moves
+  }
+}
+
+test "the interlock holds through races, network faults and disk errors" {
+  rivals = [("oxygen", 0), ("hydrogen", 0), ("nitrous", 500)].map(((gas, delay)) => {
+    technician(gas, [say(delay, "open {gas}"), say(300, "close {gas}"), say(0, "resume")])
+  })
+
+  operator = technician("cy", [say(0, "load blend"), say(0, "start"), say(2000, "resume")])
+  heard = simulate(() => play(10s, rivals + [operator]))
+  expect Sim.has_faults() or heard.any(line => line.contains("error interlock"))
+}
+
+test "a technician who floods the controller doesn't hold up another" {
+  flood = technician("ann", [test_peers.send(0, "set argon 1\n".repeat(200))])
+  _ = play(1s, [flood, technician("bo", [say(0, "open vent")])])
+  expect Hardware.moves.size == 201
+  expect Hardware.moves.first_items(5).has(:open(:vent))
+}
+
+test "whole lines are answered after a half close, but a line that was cut short isn't run" {
+  steps = [
+    test_peers.send(0, "open argon\nset argon 500\nset argon 90"),
+    Step { action: :shutdown },
+  ]
+  expect play(1s, [technician("ann", steps)]) == ["ann: ok manifold=101", "ann: ok manifold=500"]
+  expect Hardware.moves == [:open(:argon), :set(:argon, 500)]
+}
+
+test "a technician who never reads is dropped, and the recipe goes on" {
+  deaf = technician("ann", [
+    Step { action: :limit_reads(0, 1000) },
+    say(0, "load blend\nstart"),
+    test_peers.send(0, "valves\n".repeat(12_000) + "open vent\n"),
+  ])
+  _ = play(10s, [deaf])
+  expect Hardware.moves == blend_moves
+}
