@@ -1,6 +1,7 @@
 // Runs the built controller, for what a simulation can't show: real sockets, a real disk and speed.
 // It starts in an empty folder, with the program's path in PROGRAM and a free port in PORT.
 import exec
+import io
 import net
 import settings
 import streams { LineReader }
@@ -15,17 +16,27 @@ fn Client.read_line(edit self) -> Text {
   @lines.line().utf8_lossy()
 }
 
+fn Client.expect_line(edit self, expected_start: Str) {
+  line = @read_line()
+  if not line.starts_with(expected_start) { panic("expected {expected_start}, but got {line}") }
+}
+
 fn Client.ask(edit self, command: Str, expected_start: Str) {
   @socket.add("{command}\n")
-  reply = @read_line()
-  if not reply.starts_with(expected_start) { panic("{command} got {reply}") }
+  @expect_line(expected_start)
+}
+
+fn spawn_controller(port: net.Port) -> exec.Child {
+  program = Env.get("PROGRAM") else panic("PROGRAM isn't set")
+  arguments: [Text] = ["--listen", "127.0.0.1:{port}", "--data", "saved", "--recipes", "."]
+  command = exec.any_program(program, arguments)
+  :started(child) = exec.start(command, exec.Start { output: :pipe, error: :inherit })
+    else panic("the controller didn't start")
+  child
 }
 
 fn start_controller(port: net.Port) -> exec.Child {
-  program = Env.get("PROGRAM") else panic("PROGRAM isn't set")
-  command = exec.any_program(program, ["--listen", "127.0.0.1:{port}"])
-  :started(child) = exec.start(command, exec.Start { output: :pipe, error: :inherit })
-    else panic("the controller didn't start")
+  child = spawn_controller(port)
   if Exec.stream(child, :output)?.next() is none { panic("the controller didn't listen") }
   child
 }
@@ -41,9 +52,58 @@ fn serves_a_newcomer_when_full(port: net.Port) {
   for edit client in clients[300 - 256..] { client.ask("valves", "ok oxygen=closed") }
 }
 
+// The recipe has the most steps allowed, in a file of nearly the largest size.
+fn start_largest_recipe(port: net.Port) {
+  long_step = "wait 0 when vent closed{" and vent closed".repeat(63)}\n"
+  io.save("big.recipe", "{long_step.repeat(997)}open methane\nwait 1\nopen oxygen\n")
+
+  var client = Client(port)
+  client.ask("load big", "ok ready big")
+  client.ask("start", "ok running big")
+  client.expect_line("event held big step 1000/1000 (open oxygen): oxidizer oxygen and fuel")
+}
+
+fn resume_after_correction(port: net.Port) {
+  var client = Client(port)
+  client.expect_line("event interrupted big step 1000/1000 (open oxygen): oxidizer oxygen and fuel")
+  client.ask("resume", "error interlock: step 1000: oxidizer oxygen and fuel methane")
+  client.ask("close methane", "ok")
+  client.ask("resume", "ok running big step 1000/1000")
+  client.expect_line("event finished big")
+  client.ask("valves", "ok oxygen=open nitrous=closed methane=closed")
+}
+
+fn expect_refusal_to_start(port: net.Port, code: Int) {
+  ended = tasks.limit_waits(30s, () => exec.wait_for_end(spawn_controller(port)))
+  if ended != :exited(code) { panic("expected exit code {code}") }
+}
+
+fn damage_journal() {
+  for name in ["journal.0", "journal.1"] {
+    var contents = io.read("saved/{name}")
+    if contents.size > 10_000 { contents[10_000] ^= 1 }
+    io.save("saved/{name}", contents)
+  }
+}
+
 fn main() {
   port = settings.port("PORT") else panic("PORT isn't set")
-  controller = start_controller(port)
+  first = start_controller(port)
   serves_a_newcomer_when_full(port)
-  if exec.stop(controller, :term, 10s) is not :exited(0) { panic("it didn't stop cleanly") }
+  start_largest_recipe(port)
+  _ = exec.stop(first, :kill, 10s)
+
+  second = start_controller(port)
+  resume_after_correction(port)
+  expect_refusal_to_start(net.Port.of(Int(port) + 1) else panic("PORT is too high"), 3)
+
+  // A backlog of commands doesn't hold up another technician, or a shutdown.
+  flood = Client(port)
+  flood.socket.add("set argon 1\n".repeat(5000))
+  var other = Client(port)
+  other.ask("close oxygen", "ok")
+  if exec.stop(second, :term, 10s) is not :exited(0) { panic("it didn't stop cleanly") }
+
+  damage_journal()
+  expect_refusal_to_start(port, 4)
 }
