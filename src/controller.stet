@@ -49,6 +49,8 @@ pub fn Controller.load(edit self, recipe: Recipe) {
 }
 
 pub fn Controller.start(edit self) {
+  claim if succeeds { @is_running() } else { @mode == old @mode }
+
   @journal.commit(:start)
   @mode = mode_for_next_step(@journal.state, Clock.monotonic())
 }

@@ -1,6 +1,8 @@
 // gas-journal --listen HOST:PORT [--data DIR] [--recipes DIR]
 //
 // Controls a simulated gas-handling panel. README.md lists the commands.
+must only panic explicitly
+
 import cli
 import net
 import serving

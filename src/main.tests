@@ -45,6 +45,7 @@ test "a line that isn't a command closes the connection" {
     reply = write_bytes("page", "POST / HTTP/1.1\r\n\r\nvalves\n", 1s)
     expect reply.bytes() == "error unknown-command\n"
     expect reply.is_closed()
+    expect write_bytes("binary", [0xff, 0xfe, '\n'], 1s).is_closed()
   })
 }
 

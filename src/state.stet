@@ -96,6 +96,8 @@ pub fn State.next_step_refusal(self) -> Refusal? {
 }
 
 fn State.step_refusal(self, index: Size) -> Refusal? {
+  proved require if @job is some(job) { index < job.recipe.steps.size }
+
   job = @job else return :no_recipe
   :blocked(index, try job.recipe.steps[index].obstacle(@panel))
 }
@@ -143,6 +145,7 @@ pub fn State.apply(edit self, entry: Entry) {
   }
 
   claim if entry is :by_hand(_) { @job == old @job }
+  claim if entry is :start { @next_index() == 0 }
 
   if entry.move() is some(move) {
     @panel = @panel.after(move)
