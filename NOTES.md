@@ -20,3 +20,28 @@
 6. A recipe that was interrupted moves nothing until a technician resumes it, and then no step is
    skipped or done twice.
 7. The step check never stops a technician from closing a valve or venting the manifold.
+
+## Other rules that a technician would notice
+- A new panel has every valve closed, every regulator at 0 and the manifold at 101 kPa.
+- A restart puts the panel back as it was, open valves included. A shutdown closes none.
+- A regulator's setting is a move like any other: it's checked, journaled and rebuilt.
+- A move that was journaled just before a crash is made at the restart, even if it got no reply.
+- A connection that's reset loses the commands that hadn't been run, and a last line with no ending
+  is never run.
+- After `error journal-unsure` nothing has changed, but the record may be in the file until the disk
+  recovers. A restart before then carries it out.
+- The controller won't start if it can't sync the journal that it replayed, as on a full disk after
+  a crash.
+- The journal is never trimmed. A million moves take 30 MB, and replay in under a second.
+- `pause` and `resume` work while the disk is failing. An `abort` that can't be journaled pauses.
+- A recipe allows half a second before each move. A wait that's cut short starts over in full.
+- A hand correction doesn't resume a recipe. Only `resume` does, and it checks just the next step.
+- `start` is refused if the first step's interlock fails. `load` and `start` are refused while a
+  recipe is underway. A finished or aborted recipe can be started again.
+- A loaded recipe is saved in the journal, so editing its file has no effect until the next `load`.
+- A recipe has 1 to 1000 steps, in a file of at most 1 MiB. Its name is up to 64 letters, digits,
+  dashes and underscores, and its file's name has to be in lower case.
+- Commands and recipes ignore case and blank lines. A command has at most 256 bytes with its ending.
+- All technicians share the one panel and recipe, and take turns a command at a time.
+- Up to 256 can be connected. One more displaces whoever has been silent longest. A client is also
+  dropped if 1 MiB of replies is waiting for it, or it takes none of them for a minute.

@@ -1,3 +1,103 @@
 # Gas Handling Journal
 
-A TCP controller for a simulated gas-blending panel. SPEC.md says what it's for.
+A TCP controller for a simulated gas-blending panel. It syncs every valve move to a journal before
+making it. After a crash it rebuilds the panel from that journal, reports the interrupted recipe,
+and resumes it only when a technician asks and the next step's interlock holds.
+
+    stet build
+    tmp/main --listen 127.0.0.1:7000
+
+`--data DIR` is the journal's folder (`data` by default), and `--recipes DIR` holds the recipes
+(`recipes` by default). There's no sign-in, so listen only where technicians alone can connect.
+SIGTERM stops it. The exit code is 2 for a bad option, 3 if another controller has the journal, 4 if
+the journal is damaged, and 1 for any other failure.
+
+Connect with a line client, such as `nc 127.0.0.1 7000`. Here `>` marks what you type:
+
+    > load purge
+    ok ready purge
+    > open methane
+    ok manifold=101
+    > open oxygen
+    error interlock: oxidizer oxygen and fuel methane would be open together
+    > start
+    ok running purge step 1/6 (set nitrogen 300)
+    event held purge step 2/6 (open vent): needs methane closed, but it is open
+
+Kill the controller, start it again and reconnect:
+
+    event interrupted purge step 2/6 (open vent): needs methane closed, but it is open
+    > resume
+    error interlock: step 2: needs methane closed, but it is open
+    > close methane
+    ok manifold=101
+    > resume
+    ok running purge step 2/6 (open vent)
+    event finished purge
+
+## The panel
+Pressures are absolute, in whole kPa. The manifold is rated for 1000.
+
+| Valves | What they are |
+|-|-|
+| `oxygen`, `nitrous` | Oxidizer lines |
+| `methane`, `hydrogen` | Fuel lines |
+| `nitrogen`, `argon` | Inert lines |
+| `vent` | Lets the manifold down to 101, and lets no air in |
+| `vacuum` | Pumps the manifold down to 0 |
+
+Each line has a regulator, from 0 to 20000. An open line raises the manifold to its regulator's
+setting, even with an outlet open. A sealed manifold keeps its pressure.
+
+## Commands
+A command is one line, and gets one line back: `ok …`, or `error CODE` and a reason.
+
+| Command | What it does |
+|-|-|
+| `valves`, `pressures` | Lists the valves' positions, or the manifold's pressure and the regulators' settings |
+| `open VALVE`, `close VALVE`, `set LINE KPA` | Makes a move by hand, which pauses a running recipe |
+| `load NAME` | Loads NAME.recipe |
+| `start`, `pause`, `resume` | Starts the recipe from the top, stops it, or picks up at its first unfinished step |
+| `abort` | Gives up the recipe, and leaves the valves as they are |
+| `status` | Says `empty`, `ready`, `running` or `finished`, or why the recipe is waiting for `resume` |
+
+A recipe waits when it's `paused`, `held` by an interlock, `stalled` because the journal couldn't be
+written, or `interrupted` by a restart. An `event` line with the status goes to everyone when a
+running recipe stops or finishes, and to anyone who connects while one is waiting.
+
+The codes are `interlock`, `syntax`, `recipe`, `no-recipe`, `underway`, `not-underway`, `journal`
+and `journal-unsure`. After `unknown-command` or `too-long`, the connection is closed.
+
+## Recipes
+Each line is a move or `wait SECONDS`, and may end with conditions on the panel before that step.
+Those conditions, and the check that every move gets, are the step's interlock. recipes/ has two
+samples.
+
+    # A comment
+    set argon 300
+    open argon when vent closed and manifold <= 101 and argon >= 300
+    wait 60 when argon open
+    close argon
+
+A condition is `VALVE open`, `VALVE closed`, `GAUGE <= KPA` or `GAUGE >= KPA`. A gauge is `manifold`,
+or a line's name for its regulator.
+
+## What's proved
+- The step check approves a move exactly when it leaves no oxidizer open with a fuel, and the
+  predicted pressure within the limit. No other move is sent to the panel.
+- The step check never refuses to close a valve, or to open the vent or the vacuum.
+- A move is sent to the panel only after the journal has reported its record synced. If the write
+  fails, nothing moves.
+- A replay accepts each record that the controller may write, and leaves every valve as the moves
+  that it was given would, in order. The rebuilt panel passes the same two safety rules.
+- A recipe never runs at a step whose interlock fails, and `resume` works exactly when the first
+  unfinished step's interlock holds. Steps are journaled in order, with none skipped or repeated.
+- After a restart the recipe isn't running, and time alone never makes a stopped one take a step.
+
+## What's only tested
+- That the disk gives back every synced record after a kill, a power cut or a disk error, and that
+  the panel and the recipe are then put back where they were.
+- The reading of commands and recipes, the wording of replies, the timing of steps, and the
+  handling of connections.
+- The predicted pressures, beyond that they're never below an open line's setting, or below what a
+  sealed manifold held. The simulated panel uses the same model, so it can't contradict them.
