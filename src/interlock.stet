@@ -23,6 +23,20 @@ pub fn hazard_of(panel: Panel, move: Move) -> Hazard? {
   // A technician can always shut off a gas, or let the pressure out.
   claim if is_safe(panel) and move is :close(_) | :open(:vent) | :open(:vacuum) { result is none }
 
+  // A refusal is never a false alarm: the gases that it names would be open, or a line that would
+  // be open is set to the pressure that it names, which is over the limit.
+  spec moved = panel.after(move)
+  claim if result is some(:mixing(oxidizer, fuel)) {
+    oxidizer is :oxygen | :nitrous
+      and fuel is :methane | :hydrogen
+      and moved.is_open(oxidizer)
+      and moved.is_open(fuel)
+  }
+
+  claim if is_safe(panel) and result is some(:overpressure(kpa)) {
+    kpa > 1000 and Valve.all.any(line => moved.is_open(line) and moved.setpoint(line) == kpa)
+  }
+
   next = panel.after(move)
   if first_open(next, :oxidizer) is some(oxidizer) and first_open(next, :fuel) is some(fuel) {
     return :mixing(oxidizer, fuel)

@@ -41,11 +41,32 @@ pub type Panel {
     if @open[i] { @manifold >= @setpoints[i] }
   }
 
-pub fn Panel.new() -> Panel { Panel {} }
+pub fn Panel.new() -> Panel {
+  claim result.manifold == 101
+  claim every valve: Valve { not result.is_open(valve) and result.setpoint(valve) == 0 }
+
+  Panel {}
+}
 
 pub fn Panel.is_open(self, valve: Valve) -> Bool { @open[Int(valve)] }
 
 pub fn Panel.setpoint(self, valve: Valve) -> Kpa { @setpoints[Int(valve)] }
+
+// What an open valve raises the manifold to.
+spec fn supply(panel: Panel, valve: Valve) -> Int {
+  if panel.is_open(valve) { panel.setpoint(valve) } else { 0 }
+}
+
+// The manifold's pressure by README.md's rules, once the valves and regulators are as in `panel`.
+// It's kept apart from `Panel.after`, so that one slip can't change both.
+spec fn settled_pressure(panel: Panel, earlier: Int) -> Int {
+  oxidizer = max(supply(panel, :oxygen), supply(panel, :nitrous))
+  fuel = max(supply(panel, :methane), supply(panel, :hydrogen))
+  inert = max(supply(panel, :nitrogen), supply(panel, :argon))
+  highest_supply = max(oxidizer, max(fuel, inert))
+  if panel.is_open(:vacuum) { return highest_supply }
+  max(highest_supply, if panel.is_open(:vent) { min(earlier, 101) } else { earlier })
+}
 
 // Predicts the panel once a move has been made and the pressure has settled. It doesn't ask whether
 // the move is safe.
@@ -64,8 +85,15 @@ pub fn Panel.after(self, move: Move) -> Panel {
       == if move is :set(line, kpa) and line == valve { kpa } else { @setpoint(valve) }
   }
 
+  // **Exact pressure.** Too high a prediction would meet `manifold >= KPA`, or refuse a good move.
+  claim result.manifold == settled_pressure(result, @manifold)
+
   // A sealed manifold keeps its pressure.
   claim result.is_open(:vent) or result.is_open(:vacuum) or result.manifold >= @manifold
+
+  // The pressure only rises to what an open line delivers.
+  claim result.manifold <= @manifold
+    or Valve.all.any(line => result.is_open(line) and result.setpoint(line) == result.manifold)
 
   var open = @open, setpoints = @setpoints
   match move {

@@ -14,6 +14,9 @@ test pressure_after {
   [:set(:argon, 300), :open(:argon), :open(:vent)] => 300
   [:set(:argon, 300), :open(:argon), :open(:vent), :close(:argon)] => 101
   [:set(:argon, 300), :set(:oxygen, 200), :open(:argon), :open(:oxygen)] => 300
+  [:set(:argon, 300), :open(:argon), :open(:vacuum)] => 300
+  [:set(:argon, 50), :open(:argon), :open(:vent)] => 101
+  [:set(:argon, 50), :open(:argon), :open(:vent), :open(:vacuum)] => 50
   [:open(:vacuum)]                   => 0
   [:open(:vacuum), :close(:vacuum), :open(:vent)] => 0
 }
