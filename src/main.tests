@@ -286,6 +286,25 @@ test "a resume names the failing condition, and works after a hand correction" {
   })
 }
 
+test "a resume checks the regulators and the pressure that were rebuilt" {
+  with_server(() => {
+    write_file("recipes/hold.recipe", "wait 60 when manifold >= 400 and argon <= 50")
+    _ = send("ann", "set argon 400\nopen argon\nclose argon\nset argon 50\n")
+    start_recipe("hold")
+    _ = ask("set argon 51")
+    restart_after(:power_loss)
+    expect ask("resume") == "error interlock: step 1: needs argon <= 50, but it is 51"
+
+    _ = ask("set argon 50")
+    restart_after(:power_loss)
+    expect ask("resume") == "ok running hold step 1/1 (wait 60)"
+
+    _ = send("bo", "open vent\nclose vent\n")
+    restart_after(:power_loss)
+    expect ask("resume") == "error interlock: step 1: needs manifold >= 400, but it is 101"
+  })
+}
+
 test "an aborted recipe stays aborted after a crash" {
   with_server(() => {
     start_top_up_until_wait()

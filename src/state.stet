@@ -54,11 +54,27 @@ pub type State {
   // **Exact replay.** Each valve is as the moves so far, made in order, would leave it.
   claim every valve: Valve { @panel.is_open(valve) == is_left_open(@moves, valve) }
 
+  // So are the regulators and the manifold's pressure, which a step's interlock also reads.
+  claim every valve: Valve { @panel.setpoint(valve) == last_setting(@moves, valve) }
+  claim identical(@panel, panel_after(@moves))
+
 spec fn is_left_open(moves: [Move], valve: Valve) -> Bool {
   last = moves.last() else return false
   if last == :open(valve) { return true }
   if last == :close(valve) { return false }
   is_left_open(moves[..moves.size - 1], valve)
+}
+
+spec fn last_setting(moves: [Move], valve: Valve) -> Int {
+  last = moves.last() else return 0
+  if last is :set(line, kpa) and line == valve { return kpa }
+  last_setting(moves[..moves.size - 1], valve)
+}
+
+// A new panel, once the moves have been made on it in order.
+spec fn panel_after(moves: [Move]) -> Panel {
+  last = moves.last() else return Panel()
+  panel_after(moves[..moves.size - 1]).after(last)
 }
 
 pub spec fn moves_in(entry: Entry) -> [Move] {
