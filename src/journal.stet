@@ -43,7 +43,9 @@ pub fn Journal.commit(edit self, entry: Entry) {
     last wal.BlockingLog.append(_, record) returned _ and is_record_of(record, move)
   }
 
-  claim before Hardware.carry_out(move) { is_safe((old @state.panel).after(move)) }
+  claim before Hardware.carry_out(move) {
+    state.move_in(entry) == move and is_safe((old @state.panel).after(move))
+  }
 
   // Only an entry that a replay will accept is written, and only once.
   claim before wal.BlockingLog.append(_, record) {
@@ -55,8 +57,8 @@ pub fn Journal.commit(edit self, entry: Entry) {
   // The panel, the state and the journal keep in step.
   claim succeeds == wal.BlockingLog.append returned _
   claim if succeeds {
-    @state.moves == old @state.moves + state.moves_in(entry)
-      and Hardware.carry_out.calls.size == state.moves_in(entry).size
+    @state.entries == old @state.entries + [entry]
+      and Hardware.carry_out.calls.size == if state.move_in(entry) is none { 0 } else { 1 }
   }
 
   claim if fails {

@@ -46,46 +46,71 @@ pub data Job { recipe: Recipe, stage: Stage }
 pub type State {
   pub readonly panel: Panel = Panel(),
   pub readonly job: Job? = none,
-  pub readonly moves: ProofOnly<List<Move>> = proof_only([]),  // Every move so far, in order.
+  pub readonly entries: ProofOnly<List<Entry>> = proof_only([]),  // Every entry so far, in order.
 }
   // **Safe states.** Neither a command nor a replay can lead to an unsafe panel.
   claim is_safe(@panel)
 
   // **Exact replay.** Each valve is as the moves so far, made in order, would leave it.
-  claim every valve: Valve { @panel.is_open(valve) == is_left_open(@moves, valve) }
+  claim every valve: Valve { @panel.is_open(valve) == is_left_open(@entries, valve) }
 
   // So are the regulators and the manifold's pressure, which a step's interlock also reads.
-  claim every valve: Valve { @panel.setpoint(valve) == last_setting(@moves, valve) }
-  claim identical(@panel, panel_after(@moves))
+  claim every valve: Valve { @panel.setpoint(valve) == last_setting(@entries, valve) }
+  claim identical(@panel, panel_after(@entries))
 
-spec fn is_left_open(moves: [Move], valve: Valve) -> Bool {
-  last = moves.last() else return false
-  if last == :open(valve) { return true }
-  if last == :close(valve) { return false }
-  is_left_open(moves[..moves.size - 1], valve)
-}
+  // The recipe is the last one that was loaded, and it has got as far as the entries say.
+  claim @job?.recipe == last_loaded(@entries)
+  claim if @job is some(job) { is_stage_after(@entries, job) }
 
-spec fn last_setting(moves: [Move], valve: Valve) -> Int {
-  last = moves.last() else return 0
-  if last is :set(line, kpa) and line == valve { return kpa }
-  last_setting(moves[..moves.size - 1], valve)
-}
-
-// A new panel, once the moves have been made on it in order.
-spec fn panel_after(moves: [Move]) -> Panel {
-  last = moves.last() else return Panel()
-  panel_after(moves[..moves.size - 1]).after(last)
-}
-
-pub spec fn moves_in(entry: Entry) -> [Move] {
+// This is kept apart from `Entry.move`, so that one slip can't change both.
+pub spec fn move_in(entry: Entry) -> Move? {
   match entry {
-    :by_hand(move) | :step(_, :move(move)) => [move]
-    else => []
+    :by_hand(move) | :step(_, :move(move)) => move
+    else => none
+  }
+}
+
+spec fn is_left_open(entries: [Entry], valve: Valve) -> Bool {
+  last = entries.last() else return false
+  if move_in(last) == :open(valve) { return true }
+  if move_in(last) == :close(valve) { return false }
+  is_left_open(entries[..entries.size - 1], valve)
+}
+
+spec fn last_setting(entries: [Entry], valve: Valve) -> Int {
+  last = entries.last() else return 0
+  if move_in(last) is some(:set(line, kpa)) and line == valve { return kpa }
+  last_setting(entries[..entries.size - 1], valve)
+}
+
+// A new panel, once the entries' moves have been made on it in order.
+spec fn panel_after(entries: [Entry]) -> Panel {
+  last = entries.last() else return Panel()
+  earlier = panel_after(entries[..entries.size - 1])
+  if move_in(last) is some(move) { earlier.after(move) } else { earlier }
+}
+
+spec fn last_loaded(entries: [Entry]) -> Recipe? {
+  last = try entries.last()
+  if last is :load(recipe) { recipe } else { last_loaded(entries[..entries.size - 1]) }
+}
+
+spec fn is_stage_after(entries: [Entry], job: Job) -> Bool {
+  last = entries.last() else return false
+  match last {
+    :by_hand(_) => is_stage_after(entries[..entries.size - 1], job)
+    :load(_) | :abort => job.stage is :ready
+    :start => job.stage is :underway(0)
+    :step(index, _) => match job.stage {
+      :ready => false
+      :underway(next) => next == index + 1
+      :finished => job.recipe.steps.size == index + 1
+    }
   }
 }
 
 pub fn State.new() -> State {
-  claim result.moves.is_empty()
+  claim result.entries.is_empty()
 
   State {}
 }
@@ -101,6 +126,12 @@ pub spec fn can_take_next_step(state: State) -> Bool {
   state.job is some(job)
     and job.stage is :underway(next)
     and interlock_holds(job.recipe.steps[next], state.panel)
+}
+
+pub spec fn can_start(state: State) -> Bool {
+  state.job is some(job)
+    and job.stage is not :underway(_)
+    and interlock_holds(job.recipe.steps[0], state.panel)
 }
 
 // Returns why the first unfinished step can't be taken now, or none if it can.
@@ -129,8 +160,10 @@ pub fn State.refusal(self, entry: Entry) -> Refusal? {
       == (can_take_next_step(self) and @next_index() == index and @next_step()?.action == action)
   }
 
-  // A recipe that's underway is never replaced, or started over.
-  claim if entry is :load(_) | :start and @next_index() is not none { result is not none }
+  // A recipe that's underway is never replaced, or started over. It can always be aborted.
+  claim if entry is :load(_) { (result is none) == (@next_index() is none) }
+  claim if entry is :start { (result is none) == can_start(self) }
+  claim if entry is :abort { (result is none) == (@next_index() is not none) }
 
   is_underway = @next_index() is not none
   match entry {
@@ -147,7 +180,7 @@ pub fn State.refusal(self, entry: Entry) -> Refusal? {
 
 pub fn State.apply(edit self, entry: Entry) {
   proved require @refusal(entry) is none
-  claim @moves == old @moves + moves_in(entry)
+  claim @entries == old @entries + [entry]
 
   // A step finishes just itself, and a hand move leaves the recipe where it was.
   claim if entry is :step(index, _) and old @job is some(before) {
@@ -163,10 +196,8 @@ pub fn State.apply(edit self, entry: Entry) {
   claim if entry is :by_hand(_) { @job == old @job }
   claim if entry is :start { @next_index() == 0 }
 
-  if entry.move() is some(move) {
-    @panel = @panel.after(move)
-    @moves = proof_only(@moves + [move])
-  }
+  @entries = proof_only(@entries + [entry])
+  if entry.move() is some(move) { @panel = @panel.after(move) }
 
   match entry {
     :by_hand(_) => {}
@@ -184,11 +215,20 @@ fn Job.go_to_step(edit self, index: Size) {
 // Applies the journal's next record. Returns false for one that the controller couldn't have
 // written at this point, which means that the journal is damaged.
 pub fn State.replay(edit self, record: [u8]) -> Bool {
-  // Whatever the controller was allowed to write is replayed, with the same move.
+  // Whatever the controller was allowed to write is replayed, as the same entry.
   claim every entry: Entry {
     if bytes.spells(record, entry) and (old self).refusal(entry) is none {
-      result and @moves == old @moves + moves_in(entry)
+      result and @entries == old @entries + [entry]
     }
+  }
+
+  // Nothing else is: a record is applied as an entry that was allowed next, or else refused.
+  claim if result {
+    bytes.try_decode<Entry>(record) is some(entry)
+      and (old self).refusal(entry) is none
+      and @entries == old @entries + [entry]
+  } else {
+    identical(self, old self)
   }
 
   entry = bytes.try_decode<Entry>(record) else return false
