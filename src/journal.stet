@@ -4,7 +4,7 @@ import error
 import server/wal
 import ./hardware { Hardware }
 import ./interlock { is_safe }
-import ./panel { Move }
+import ./panel { Move, Panel }
 import ./state { Entry, Refusal, State }
 
 // The log is never checkpointed, so that it keeps every move that was ever made.
@@ -20,8 +20,33 @@ pub fn Journal.open(folder: Path) -> Journal {
     is_safe(panel) and last wal.BlockingLog.repair returned true
   }
 
+  // **Nothing skipped.** If the replay refuses a record, the panel isn't touched.
+  claim before Hardware.restore(_) { State.replay never returned false }
+
+  // **Restoring.** The panel is put back just as the last record left it, and the controller goes
+  // on from that same state.
+  claim before Hardware.restore(panel) {
+    if State.replay called {
+      last State.replay(replayed, _) returned true and identical(panel, replayed.panel)
+    } else {
+      identical(panel, Panel())
+    }
+  }
+
+  claim if succeeds {
+    result.state.entries.size == State.replay.calls.size
+      and Hardware.restore.calls.size == 1
+      and any Hardware.restore(panel) returned _ { identical(panel, result.state.panel) }
+  }
+
   var state = State()
-  var log = wal.open_blocking(folder, "journal", record => state.replay(record))
+  var log = wal.open_blocking(folder, "journal", record => {
+    // Each record that the log reads is replayed once, and the log is told if it was refused.
+    claim State.replay.calls.size == 1
+    claim last State.replay(_, record) returned is_accepted and result == is_accepted
+
+    state.replay(record)
+  })
 
   // After a crash, the last record may have been read back without ever having been synced.
   if not log.repair() {

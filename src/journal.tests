@@ -1,0 +1,42 @@
+// These tests open the journal on a simulated disk, which they damage or make fail.
+import system { FakeDisk, FakeLog }
+import ./hardware { SimulatedPanel }
+
+with Hardware = SimulatedPanel(),
+  Log = FakeLog.new(),
+  Fs, Disk, FileInfo, FileControl = FakeDisk.new()
+
+// Leaves a journal whose checksums are good, whatever its records say.
+fn write_journal(records: [List<u8>]) {
+  var log = wal.open_blocking("data", "journal", _ => true)
+  for record in records { log.append(record) }
+
+  wal.ended(log)
+  Disk.restart(0)
+}
+
+fn by_hand(move: Move) -> List<u8> { Entry.by_hand(move).to_record() }
+
+test "opening the journal puts the panel back as its moves left it" {
+  write_journal([by_hand(:set(:argon, 400)), by_hand(:open(:argon)), by_hand(:set(:argon, 50))])
+  journal = Journal.open("data")
+  panel = Hardware.read()
+  expect panel.is_open(:argon) and panel.setpoint(:argon) == 50 and panel.manifold == 400
+  expect journal.state.panel == panel
+}
+
+test "a record that the replay refuses stops the start, wherever it is" {
+  var records: List<List<u8>> = [by_hand(:open(:oxygen)), by_hand(:open(:vent))]
+  refused = each(copy "nonsense".bytes, by_hand(:open(:methane)), Entry.abort.to_record())
+  records.insert(each(1, 2), refused)
+  write_journal(records)
+  expect Journal.open("data") fails error.Error { cause: :damaged, .. }
+  expect Hardware.restore never called
+}
+
+test "the panel isn't put back from a journal that can't be synced" {
+  write_journal([by_hand(:open(:oxygen))])
+  Disk.free_bytes = 0
+  expect Journal.open("data") fails error.Error { .. }
+  expect Hardware.restore never called
+}
