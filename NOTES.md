@@ -29,7 +29,7 @@
 - A connection that's reset loses the commands that hadn't been run, and a last line with no ending
   is never run.
 - After `error journal-unsure` nothing has changed, but the record may be in the file until the disk
-  recovers. A restart before then carries it out.
+  recovers. A restart before then carries it out. The same may go for a step that has `stalled`.
 - The controller won't start if it can't sync the journal that it replayed, as on a full disk after
   a crash.
 - The journal is never trimmed. A million moves take 30 MB, and replay in under a second.

@@ -1,4 +1,5 @@
 // Runs the loaded recipe a step at a time, and decides when it has to stop.
+import server/wal
 import ./journal { Journal }
 import ./panel { Move }
 import ./recipe { Action, Recipe }
@@ -91,6 +92,10 @@ pub fn Controller.tick(edit self) {
   // A recipe that has stopped stays stopped, and moves nothing.
   claim if not (old self).is_running() { @mode == old @mode and Journal.commit never called }
 
+  // **Repair.** Whatever the recipe is doing, the log is asked to remove any failed write's record,
+  // which a restart would otherwise carry out.
+  claim wal.BlockingLog.repair called
+
   @journal.repair()
   :running(due) = @mode else return
   if Clock.monotonic() < due { return }
@@ -110,6 +115,9 @@ pub fn Controller.tick(edit self) {
 }
 
 pub fn Controller.time_until_tick(self) -> Duration {
+  // The repair doesn't wait for a technician's next command.
+  claim if @journal.needs_repair() { result <= 1s }
+
   until_step = if @mode is :running(due) { max(due - Clock.monotonic(), 0s) } else { forever }
   if @journal.needs_repair() { min(until_step, repair_interval) } else { until_step }
 }

@@ -79,6 +79,18 @@ pub fn Journal.commit(edit self, entry: Entry) {
 
   claim wal.BlockingLog.append.calls.size <= 1
 
+  // Only the disk can stop an entry that's allowed.
+  claim wal.BlockingLog.append called == ((old @state).refusal(entry) is none)
+
+  // **Honest failures.** The record is said to be gone exactly when the log says that it is.
+  claim every wal.BlockingLog.append failed problem {
+    if problem.had_no_effect() {
+      fails WriteFailed { may_remain: false }
+    } else {
+      fails WriteFailed { may_remain: true }
+    }
+  }
+
   // The panel, the state and the journal keep in step.
   claim succeeds == wal.BlockingLog.append returned _
   claim if succeeds {

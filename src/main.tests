@@ -1,7 +1,7 @@
 // These tests run the real main on a simulated network, disk and clock.
 import server/scenarios {
-  checkpoint, close, kill, power_loss, send_sigterm, set_disk_fault, start, wait, write_bytes,
-  write_file,
+  checkpoint, close, kill, main_host, power_loss, send_sigterm, set_disk_fault, start, wait,
+  write_bytes, write_file,
 }
 
 with scenarios
@@ -138,6 +138,77 @@ test "a move that can't be journaled isn't made" {
     restart_after(:kill)
     expect open_valves() == []
     expect ask("open argon") == "ok manifold=101"
+  })
+}
+
+// The disk takes the next record, but won't sync it or let it be removed. The journal has to have a
+// record already, since its first takes more than one write.
+fn strand_next_record() {
+  main_host().edit_disk((edit disk) => disk.failing_changes = [1] + List.filled(1000, 0))
+}
+
+fn mend_disk() {
+  main_host().edit_disk((edit disk) => disk.failing_changes.clear())
+}
+
+const unsure =
+  "error journal-unsure: nothing was done, but a restart before the disk recovers may do it"
+
+test "a technician is warned of a refused move that a restart may make" {
+  with_server(() => {
+    _ = ask("close vent")
+    strand_next_record()
+    expect ask("open argon") == unsure
+    expect open_valves() == []
+
+    kill()
+    mend_disk()
+    start([])
+    expect open_valves() == ["argon"]
+  })
+}
+
+test "a refused move's record is removed within a second of the disk's recovery" {
+  with_server(() => {
+    if each(false, true) { start_top_up_until_wait() } else { _ = ask("close vent") }
+    strand_next_record()
+    expect ask("open nitrogen") == unsure
+    wait(each(0s, 40s))
+
+    // No command follows, since one would wake the event loop.
+    mend_disk()
+    wait(1100ms)
+    restart_after(each(Stop.kill, Stop.power_loss))
+    expect not open_valves().has("nitrogen")
+  })
+}
+
+test "a refused move's record is removed by the next move, or by a shutdown" {
+  with_server(() => {
+    _ = ask("close vent")
+    strand_next_record()
+    expect ask("open oxygen") == unsure
+    mend_disk()
+    if each(false, true) {
+      expect ask("open methane") == "ok manifold=101"
+      restart_after(:kill)
+      expect open_valves() == ["methane"]
+    } else {
+      restart_after(:shutdown)
+      expect open_valves() == []
+    }
+  })
+}
+
+test "a move that a full disk refused is said to be gone, and is" {
+  with_server(() => {
+    set_disk_fault(:full)
+    expect ask("open argon") == "error journal: it couldn't be written, so nothing was done"
+
+    kill()
+    set_disk_fault(:ok)
+    start([])
+    expect open_valves() == []
   })
 }
 
@@ -333,6 +404,23 @@ test "a recipe stalls when the journal can't be written, and can still be stoppe
     wait(5s)
     expect ask("status") == "ok stalled top-up step 3/4 (wait 60)"
     expect ask("resume").starts_with("ok running")
+  })
+}
+
+test "a step that stalled is made just once, even if a restart finds its record" {
+  with_server(() => {
+    start_recipe("top-up")
+    wait(600ms)
+    strand_next_record()
+    wait(1s)
+    expect ask("status") == "ok stalled top-up step 2/4 (open argon)"
+    expect open_valves() == []
+
+    kill()
+    mend_disk()
+    start([])
+    expect ask("status") == "ok interrupted top-up step 3/4 (wait 60)"
+    expect open_valves() == ["argon"]
   })
 }
 
