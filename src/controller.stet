@@ -1,9 +1,11 @@
 // Runs the loaded recipe a step at a time, and decides when it has to stop.
+import bytes
 import server/wal
+import ./interlock { is_safe }
 import ./journal { Journal }
 import ./panel { Move }
 import ./recipe { Action, Recipe }
-import ./state { Refusal, State, can_take_next_step }
+import ./state { Entry, Refusal, State, can_start, can_take_next_step }
 
 // The time that a recipe allows before each move, for the panel to settle after the last one.
 const settling_time = 500ms
@@ -21,8 +23,25 @@ pub type Controller { journal: Journal, pub readonly mode: Mode }
   // **Interlocked steps.** A recipe is never running at a step whose interlock fails.
   claim if @mode is :running(_) { can_take_next_step(@journal.state) }
 
+  // A recipe that's underway is either running or reported as waiting.
+  claim (@mode is :idle) == (@journal.state.next_index() is none)
+
+// True if a call journaled `entry` and nothing else, and that's what took the state from `before`
+// to `after`.
+spec fn was_journaled(entry: Entry, before: State, after: State) -> Bool {
+  after.entries == before.entries + [entry]
+    and wal.BlockingLog.append.calls.size == 1
+    and any wal.BlockingLog.append(_, record) returned _ { bytes.spells(record, entry) }
+}
+
+spec fn was_left_alone(before: State, after: State) -> Bool {
+  identical(after, before) and wal.BlockingLog.append never returned _
+}
+
 pub fn Controller.new(take journal: Journal) -> Controller {
   claim not result.is_running()
+  claim (result.mode is :interrupted) == (journal.state.next_index() is not none)
+  claim identical(result.journal.state, journal.state)
 
   mode: Mode = if journal.state.next_index() is none { :idle } else { :interrupted }
   Controller { journal, mode }
@@ -38,6 +57,9 @@ pub fn Controller.is_waiting_for_technician(self) -> Bool { @mode is not :idle |
 // A hand move pauses a running recipe, which could otherwise undo it a moment later.
 pub fn Controller.move_by_hand(edit self, move: Move) {
   claim if succeeds { not @is_running() } else { @mode == old @mode }
+  claim wal.BlockingLog.append called == is_safe((old @journal.state.panel).after(move))
+  claim succeeds == was_journaled(:by_hand(move), old @journal.state, @journal.state)
+  claim fails == was_left_alone(old @journal.state, @journal.state)
 
   @journal.commit(:by_hand(move))
   if @mode is :running(_) { @mode = :paused }
@@ -45,12 +67,18 @@ pub fn Controller.move_by_hand(edit self, move: Move) {
 
 pub fn Controller.load(edit self, recipe: Recipe) {
   claim @mode == old @mode
+  claim wal.BlockingLog.append called == (old @mode is :idle)
+  claim succeeds == was_journaled(:load(recipe), old @journal.state, @journal.state)
+  claim fails == was_left_alone(old @journal.state, @journal.state)
 
   @journal.commit(:load(recipe))
 }
 
 pub fn Controller.start(edit self) {
   claim if succeeds { @is_running() } else { @mode == old @mode }
+  claim wal.BlockingLog.append called == can_start(old @journal.state)
+  claim succeeds == was_journaled(:start, old @journal.state, @journal.state)
+  claim fails == was_left_alone(old @journal.state, @journal.state)
 
   @journal.commit(:start)
   @mode = mode_for_next_step(@journal.state, Clock.monotonic())
@@ -59,6 +87,7 @@ pub fn Controller.start(edit self) {
 // A pause isn't journaled, so it works even when the disk doesn't.
 pub fn Controller.pause(edit self) {
   claim not @is_running()
+  claim was_left_alone(old @journal.state, @journal.state)
 
   if @journal.state.next_index() is none { fail Refusal.not_underway }
   if @mode is :running(_) { @mode = :paused }
@@ -81,6 +110,9 @@ pub fn Controller.resume(edit self) {
 // still stops.
 pub fn Controller.abort(edit self) {
   claim not @is_running()
+  claim wal.BlockingLog.append called == (old @mode is not :idle)
+  claim succeeds == was_journaled(:abort, old @journal.state, @journal.state)
+  claim fails == was_left_alone(old @journal.state, @journal.state)
 
   @pause()
   @journal.commit(:abort)
