@@ -26,6 +26,11 @@ pub type Controller { journal: Journal, pub readonly mode: Mode }
   // A recipe that's underway is either running or reported as waiting.
   claim (@mode is :idle) == (@journal.state.next_index() is none)
 
+  // **No restarts by itself.** Nothing else sets a recipe running.
+  claim every method except [start, resume] {
+    if not (old self).is_running() { not @is_running() }
+  }
+
 // True if a call journaled `entry` and nothing else, and that's what took the state from `before`
 // to `after`.
 spec fn was_journaled(entry: Entry, before: State, after: State) -> Bool {
@@ -123,6 +128,20 @@ pub fn Controller.abort(edit self) {
 pub fn Controller.tick(edit self) {
   // A recipe that has stopped stays stopped, and moves nothing.
   claim if not (old self).is_running() { @mode == old @mode and Journal.commit never called }
+
+  // A running one takes its next step once that's due, and no sooner. It stalls if the write fails.
+  claim wal.BlockingLog.append called
+    == (old @mode is :running(due) and any Clock.monotonic() returned now { now >= due })
+
+  claim if wal.BlockingLog.append returned _ {
+    (old @journal.state).next_index() is some(index)
+      and (old @journal.state).next_step() is some(step)
+      and was_journaled(:step(index, step.action), old @journal.state, @journal.state)
+      and @is_running() == can_take_next_step(@journal.state)
+  } else {
+    identical(@journal.state, old @journal.state)
+      and @mode == if wal.BlockingLog.append called { :stalled } else { old @mode }
+  }
 
   // **Repair.** Whatever the recipe is doing, the log is asked to remove any failed write's record,
   // which a restart would otherwise carry out.

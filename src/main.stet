@@ -9,9 +9,11 @@ import serving
 import system
 import tasks
 import server/config
+import server/wal
 import ./controller { Controller }
 import ./hardware { Hardware, SimulatedPanel }
 import ./journal { Journal }
+import ./protocol
 import ./server { Server }
 import ./wording
 
@@ -24,6 +26,14 @@ data Options is cli.Cli {
 // Nothing but the journal drives the panel.
 claim never uses Hardware.carry_out except [Journal.commit]
 claim never uses Hardware.restore except [Journal.open]
+
+// Nothing but a checked entry is added to the journal, and nothing is trimmed from it.
+claim never uses wal.BlockingLog.append except [Journal.commit]
+claim never uses wal.BlockingLog.checkpoint_if_due
+
+// Only a technician's command starts or resumes a recipe.
+claim never uses Controller.start except [protocol.run]
+claim never uses Controller.resume except [protocol.run]
 
 // The exit code is 2 for a bad option, 3 if another controller has the journal open, 4 if the
 // journal is damaged, and 1 for any other failure.

@@ -5,7 +5,7 @@ import ./journal { WriteFailed }
 import ./panel { Move }
 import ./recipe { RecipeName }
 import ./recipe_files { BadRecipe }
-import ./state { Refusal }
+import ./state { Entry, Refusal }
 import ./syntax { BadSyntax }
 import ./wording
 
@@ -61,7 +61,36 @@ pub fn respond(edit controller: Controller, recipes: Path, line: [u8]) -> Text
 // The one kind of line that isn't a reply.
 pub fn event(controller: Controller) -> Text { "event {wording.status(controller)}" }
 
+spec fn is_outcome_of(command: Command, earlier: [Entry], later: [Entry]) -> Bool {
+  match command {
+    :move(move) => later == earlier + [:by_hand(move)]
+    :load(name) => any recipe_files.read(_, asked) returned recipe {
+      asked == name and later == earlier + [:load(recipe)]
+    }
+    :start => later == earlier + [:start]
+    :abort => later == earlier + [:abort]
+    :valves | :pressures | :status | :pause | :resume => later == earlier
+  }
+}
+
 fn run(edit controller: Controller, recipes: Path, command: Command) -> Text {
+  // **As asked.** A command that works journals its own entry, if it has one, and nothing else.
+  spec earlier = (old controller).state().entries
+  claim if succeeds {
+    is_outcome_of(command, earlier, controller.state().entries)
+  } else {
+    controller.state().entries == earlier
+  }
+
+  // Only `start` and `resume` set a recipe running, and `pause` and `abort` always stop it.
+  claim if command is :start | :resume {
+    fails or controller.is_running()
+  } else {
+    (old controller).is_running() or not controller.is_running()
+  }
+
+  claim if command is :pause | :abort { not controller.is_running() }
+
   match command {
     :valves => return "ok {wording.valves(Hardware.read())}"
     :pressures => return "ok {wording.pressures(Hardware.read())}"
