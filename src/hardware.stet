@@ -14,7 +14,17 @@ pub type SimulatedPanel { panel: Panel = Panel() }
 pub fn SimulatedPanel.new() -> SimulatedPanel { SimulatedPanel {} }
 
 pub SimulatedPanel is Hardware {
-  fn restore(edit self, panel: Panel) { @panel = panel }
-  fn carry_out(edit self, move: Move) { @panel = @panel.after(move) }
+  fn restore(edit self, panel: Panel) {
+    claim identical(@panel, panel)
+
+    @panel = panel
+  }
+
+  fn carry_out(edit self, move: Move) {
+    claim identical(@panel, (old @panel).after(move))
+
+    @panel = @panel.after(move)
+  }
+
   fn read(self) -> Panel { @panel }
 }

@@ -457,3 +457,108 @@ test "a technician who connects after a crash is told of the interrupted recipe"
     expect send("ann", "") == "event interrupted top-up step 3/4 (wait 60)\n"
   })
 }
+
+// A plain version of README.md's panel, which shares no code with the controller.
+type Model { open: Set<Text> = Set(), settings: Map<Text, Int> = Map(), manifold: Int = 101 }
+
+const gases: List<Text> = ["oxygen", "nitrous", "methane", "hydrogen", "nitrogen", "argon"]
+const valve_names: List<Text> = gases + ["vent", "vacuum"]
+
+fn Model.setting(self, gas: Str) -> Int { @settings.get(gas) else 0 }
+
+fn Model.settle(edit self) {
+  if @open.has("vent") and @manifold > 101 { @manifold = 101 }
+  if @open.has("vacuum") { @manifold = 0 }
+  for gas in gases {
+    if @open.has(gas) and @setting(gas) > @manifold { @manifold = @setting(gas) }
+  }
+}
+
+fn Model.is_safe(self) -> Bool {
+  is_mixing = @open.has_any(Set.of(gases[0..2])) and @open.has_any(Set.of(gases[2..4]))
+  not is_mixing and @manifold <= 1000
+}
+
+// The replies to `valves` and `pressures`.
+fn Model.readings(self) -> Text {
+  positions = valve_names.map(name => "{name}={if @open.has(name) { "open" } else { "closed" }}")
+  settings = gases.map(gas => "{gas}={@setting(gas)}")
+  "ok {positions.join(" ")}\nok manifold={@manifold} {settings.join(" ")}\n"
+}
+
+table Setting | kpa: Int {
+  off         | 0
+  low         | 50
+  middle      | 400
+  rated       | 1000
+  over        | 1001
+  highest     | 20_000
+}
+
+type GasIndex = Int where 0 <= it < 6
+type ValveIndex = Int where 0 <= it < 8
+type Act = open(ValveIndex) | close(ValveIndex) | set(GasIndex, Setting) | restart(Stop)
+type Acts = List<Act> where it.size <= 30
+
+// Makes a move on the model, without asking whether it's safe, and returns the command for it.
+fn Model.make(edit self, act: Act) -> Text {
+  match act {
+    :open(i) => {
+      _ = @open.add(valve_names[i])
+      "open {valve_names[i]}"
+    }
+    :close(i) => {
+      _ = @open.swap_remove(valve_names[i])
+      "close {valve_names[i]}"
+    }
+    :set(i, setting) => {
+      @settings[gases[i]] = setting.kpa
+      "set {gases[i]} {setting.kpa}"
+    }
+    :restart(_) => panic("a restart isn't a move")
+  }
+}
+
+fn expect_agreement_with_model(acts: [Act]) {
+  with_server(() => {
+    var model = Model {}
+    for act in acts {
+      if act is :restart(stop) {
+        restart_after(stop)
+      } else {
+        var next = copy model
+        reply = ask(next.make(act))
+        next.settle()
+        if next.is_safe() {
+          expect reply == "ok manifold={next.manifold}"
+          model = next
+        } else {
+          expect reply.starts_with("error interlock: ")
+        }
+      }
+
+      expect send("gauges", "valves\npressures\n") == model.readings()
+      close("gauges")
+    }
+  })
+}
+
+test "through moves and restarts, the replies agree with a plain model" (acts: Acts) {
+  expect_agreement_with_model(acts)
+}
+
+test "every line is read back as it was left, after a restart" {
+  line = each(0..6)
+  expect_agreement_with_model([
+    :set(line, :highest),
+    :open(line),
+    :restart(:kill),
+    :set(line, :rated),
+    :open(line),
+    :set(line, :low),
+    :restart(:power_loss),
+    :open(6),
+    :open(7),
+    :restart(:shutdown),
+  ])
+}
