@@ -32,6 +32,8 @@
   recovers. A restart before then carries it out. The same may go for a step that has `stalled`.
 - The controller won't start if it can't sync the journal that it replayed, as on a full disk after
   a crash.
+- After a power cut, damage to the journal's last record looks like a write that was cut short. The
+  controller logs that, saves the record in journal.torn and starts without it.
 - The journal is never trimmed. A million moves take 30 MB, and replay in under a second.
 - `pause` and `resume` work while the disk is failing. An `abort` that can't be journaled pauses.
 - A recipe allows half a second before each move. A wait that's cut short starts over in full.

@@ -40,3 +40,27 @@ test "the panel isn't put back from a journal that can't be synced" {
   expect Journal.open("data") fails error.Error { .. }
   expect Hardware.restore never called
 }
+
+test "damage to any byte stops the start, or loses no more than the last record" {
+  write_journal([by_hand(:set(:argon, 400)), by_hand(:open(:argon)), by_hand(:open(:vent))])
+
+  // A start after a crash copies the journal to its other file.
+  if each(false, true) { write_journal([]) }
+
+  // A file is padded with zeros, of which just the first few are tried.
+  name = each("data/journal.0", "data/journal.1")
+  var contents = copy Disk.files[name]
+  last_used = contents.find_last_where(byte => byte != 0) else panic("a file has a header")
+  contents[each(0..min(last_used + 8, contents.size))] ^= 1
+  Disk.write_file(name, contents)
+
+  journal = Journal.open("data") catch e {
+    expect e.cause is :damaged and Hardware.restore never called
+    return
+  }
+
+  // The last record can't always be told from one that a power cut tore, so it may be set aside.
+  panel = journal.state.panel
+  expect panel.setpoint(:argon) == 400 and panel.is_open(:argon)
+  expect panel.is_open(:vent) or Disk.files.has("data/journal.torn")
+}
