@@ -458,6 +458,42 @@ test "a technician who connects after a crash is told of the interrupted recipe"
   })
 }
 
+test "a technician who connects is told of a recipe that's paused, held or stalled" {
+  with_server(() => {
+    _ = ask("open vent")
+    start_recipe("top-up")
+    expect send("ann", "pause\n").starts_with("ok paused")
+    expect send("bo", "") == "event paused top-up step 1/4 (set argon 300)\n"
+
+    set_disk_fault(:full)
+    _ = ask("resume")
+    wait(1s)
+    expect send("cy", "") == "event stalled top-up step 1/4 (set argon 300)\n"
+
+    set_disk_fault(:ok)
+    _ = ask("resume")
+    wait(1s)
+    expect send("di", "").starts_with("event held top-up step 2/4 (open argon): ")
+  })
+}
+
+test "a technician may stay silent for a day" {
+  with_server(() => {
+    expect send("ann", "status\n") == "ok empty\n"
+    wait(24h, jumps: 10)
+    expect send("ann", "status\n") == "ok empty\n"
+  })
+}
+
+test "the longest name and the largest file make a recipe, and a longer name doesn't" {
+  with_server(() => {
+    name = "a".repeat(64)
+    write_file("recipes/{name}.recipe", "wait 1 #".pad_end(1 << 20))
+    expect ask("load {name}") == "ok ready {name}"
+    expect ask("load {name}a").starts_with("error syntax: a recipe's name is")
+  })
+}
+
 // A plain version of README.md's panel, which shares no code with the controller.
 type Model { open: Set<Text> = Set(), settings: Map<Text, Int> = Map(), manifold: Int = 101 }
 

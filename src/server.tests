@@ -218,3 +218,50 @@ test "a technician who never reads is dropped, and the recipe goes on" {
   _ = play(10s, [deaf])
   expect Hardware.moves == blend_moves
 }
+
+test "a recipe allows half a second before each move" {
+  queries = [say(490, "status"), say(20, "status"), say(480, "status"), say(20, "status")]
+  heard = play(1100ms, [technician("ann", [say(0, "load blend\nstart")] + queries)])
+  expect heard[2..] == [
+    "ann: ok running blend step 1/4 (open methane)",
+    "ann: ok running blend step 2/4 (close methane)",
+    "ann: ok running blend step 2/4 (close methane)",
+    "ann: ok running blend step 3/4 (open oxygen)",
+  ]
+}
+
+// Connects `number` milliseconds after the first technician, and asks for the status 2 s later.
+fn bystander(number: Int, steps: [Step] = []) -> Client {
+  dial = Step { after_ms: 10 + number, action: :dial(port) }
+  Client { name: "{number}", steps: [dial] + steps + [say(2000, "status")] }
+}
+
+fn unanswered(heard: [Text], count: Int) -> List<Int> {
+  List.filled_by(count, number => number).filter(number => not heard.has("{number}: ok empty"))
+}
+
+test "the 257th technician displaces whoever has been silent longest, and nobody else" {
+  talker = bystander(0, [say(100, "valves")])
+  heard = play(5s, [talker] + List.filled_by(256, i => bystander(i + 1)))
+  expect unanswered(heard, 257) == [1]
+}
+
+test "a technician who has left doesn't keep a place" {
+  leaving = Step { after_ms: 1, action: each(test_peers.Action.close, test_peers.Action.reset) }
+  technicians = List.filled_by(257, number => {
+    bystander(number, if number == 100 { [leaving] } else { [] })
+  })
+
+  expect unanswered(play(5s, technicians), 257) == [100]
+}
+
+test "a technician who takes no replies for a minute is dropped" {
+  seconds = each(55, 65)
+  deaf = technician("ann", [
+    Step { action: :limit_reads(0, 1000) },
+    test_peers.send(0, "valves\n".repeat(6000)),
+    say(seconds * 1000, "open vent"),
+  ])
+  _ = play(70s, [deaf])
+  expect Hardware.moves.is_empty() == (seconds > 60)
+}

@@ -27,6 +27,11 @@ test "a condition that can't be read is never skipped" {
   expect problem_in("wait 1\n\nopen argon when {conditions}").starts_with("line 3: a condition is")
 }
 
+test "a strict comparison isn't taken for one that allows equality" {
+  problem = problem_in("wait 1 when {each("manifold", "argon")} {each("<", ">", "=")} 5")
+  expect problem.starts_with("line 1: a condition is")
+}
+
 test "a bad action or gauge is reported with its line" {
   expect problem_in("open argon if vent closed").starts_with("line 1: a move is")
   expect problem_in("when vent closed").starts_with("line 1: a move is")
