@@ -39,6 +39,10 @@ pub fn Journal.open(folder: Path) -> Journal {
       and any Hardware.restore(panel) returned _ { identical(panel, result.state.panel) }
   }
 
+  claim if succeeds and State.replay called {
+    last State.replay(replayed, _) returned true and identical(result.state, replayed)
+  }
+
   var state = State()
   var log = wal.open_blocking(folder, "journal", record => {
     // Each record that the log reads is replayed once, and the log is told if it was refused.
