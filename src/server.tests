@@ -265,3 +265,46 @@ test "a technician who takes no replies for a minute is dropped" {
   _ = play(70s, [deaf])
   expect Hardware.moves.is_empty() == (seconds > 60)
 }
+
+// Otherwise a flood would pile up in memory faster than it's answered.
+test "no more is read from a technician whose commands are still waiting" {
+  ann = technician("ann", [say(0, "valves"), say(100, "status")])
+  run = with_peers(
+    1s,
+    [],
+    [ann],
+    (_, _) => [],
+    () => {
+      var server = Server(Controller(Journal.open("data")), "recipes")
+      listener = net.listen("127.0.0.1", port)
+      for _ in 0..5 {
+        tasks.limit_waits(100ms, () => server.sockets.wait_and_accept([listener.id()]))
+        while server.sockets.next() is some(event) { server.handle(take event) }
+      }
+
+      server.sessions.map((_, session) => session.input.utf8_lossy())
+    },
+  )
+  expect run.result == ["valves\n"]
+}
+
+test "a shutdown gives a slow reader a moment to take its replies" {
+  slow = technician("ann", [
+    Step { action: :limit_reads(0, 1000) },
+    test_peers.send(0, "valves\n".repeat(6000)),
+    Step { after_ms: 1200, action: :limit_reads(1 << 20, 1) },
+  ])
+  var replies = 0
+  _ = with_peers(
+    5s,
+    [],
+    [slow],
+    (_, received) => {
+      while test_peers.read_line(edit received) is not none { replies += 1 }
+
+      []
+    },
+    () => tasks.cancel_when(run_controller, () => { _ = tasks.sleep(1s) }),
+  )
+  expect replies == 6000
+}
