@@ -92,6 +92,8 @@ pub fn Controller.start(edit self) {
 // A pause isn't journaled, so it works even when the disk doesn't.
 pub fn Controller.pause(edit self) {
   claim not @is_running()
+  claim succeeds == (old @mode is not :idle)
+  claim @mode == if old @mode is :running(_) { :paused } else { old @mode }
   claim was_left_alone(old @journal.state, @journal.state)
 
   if @journal.state.next_index() is none { fail Refusal.not_underway }
@@ -103,7 +105,7 @@ pub fn Controller.resume(edit self) {
   // **Resuming.** A recipe resumes exactly when its first unfinished step's interlock holds.
   claim succeeds == can_take_next_step(old @journal.state)
   claim @is_running() == succeeds
-  claim identical(@journal.state, old @journal.state)
+  claim was_left_alone(old @journal.state, @journal.state)
 
   if @journal.state.next_step_refusal() is some(refusal) { fail refusal }
   if @mode is not :running(_) {
@@ -130,6 +132,7 @@ pub fn Controller.tick(edit self) {
   claim if not (old self).is_running() { @mode == old @mode and Journal.commit never called }
 
   // A running one takes its next step once that's due, and no sooner. It stalls if the write fails.
+  claim if old @mode is :running(_) { Clock.monotonic returned _ }
   claim wal.BlockingLog.append called
     == (old @mode is :running(due) and any Clock.monotonic() returned now { now >= due })
 

@@ -117,6 +117,10 @@ pub fn Journal.commit(edit self, entry: Entry) {
 }
 
 // True while the record of a failed write may still be in the file.
-pub fn Journal.needs_repair(self) -> Bool { not @log.is_ok() }
+pub fn Journal.needs_repair(self) -> Bool {
+  claim result != @log.is_ok()
+
+  not @log.is_ok()
+}
 
 pub fn Journal.repair(edit self) { _ = @log.repair() }

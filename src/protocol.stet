@@ -82,6 +82,17 @@ fn run(edit controller: Controller, recipes: Path, command: Command) -> Text {
     controller.state().entries == earlier
   }
 
+  // No command is turned away here, unless its recipe can't be read. The controller decides.
+  claim match command {
+    :move(move) => Controller.move_by_hand(_, move) called
+    :load(_) => recipe_files.read failed _ or Controller.load called
+    :start => Controller.start called
+    :abort => Controller.abort called
+    :pause => Controller.pause called
+    :resume => succeeds == state.can_take_next_step((old controller).state())
+    :valves | :pressures | :status => succeeds
+  }
+
   // Only `start` and `resume` set a recipe running, and `pause` and `abort` always stop it.
   claim if command is :start | :resume {
     fails or controller.is_running()

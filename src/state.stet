@@ -120,7 +120,15 @@ pub fn State.next_index(self) -> Size? {
   if @job is some(job) and job.stage is :underway(next) { next } else { none }
 }
 
-pub fn State.next_step(self) -> read Step? { (try @job).recipe.steps[try @next_index()] }
+pub fn State.next_step(self) -> read Step? {
+  claim if @job is some(job) and job.stage is :underway(next) {
+    @next_index() == next and result == job.recipe.steps[next]
+  } else {
+    @next_index() is none and result is none
+  }
+
+  (try @job).recipe.steps[try @next_index()]
+}
 
 pub spec fn can_take_next_step(state: State) -> Bool {
   state.job is some(job)
