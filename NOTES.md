@@ -15,11 +15,15 @@
 1. An oxidizer line and a fuel line are never open to the manifold together.
 2. No move is made that's predicted to take the manifold past its rated limit.
 3. No valve moves before its journal record is synced.
-4. After a crash, the valves are just as the journaled moves, in order, would leave them.
+4. After a crash, the valves, regulators and pressure are just as the journaled moves, in order,
+   would leave them. If a whole record can't be replayed, the controller doesn't start.
 5. A recipe never starts, resumes or goes on at a step whose interlock fails.
 6. A recipe that was interrupted moves nothing until a technician resumes it, and then no step is
    skipped or done twice.
 7. The step check never stops a technician from closing a valve or venting the manifold.
+8. What's journaled for a command is what was asked for.
+9. A command that couldn't be journaled is never carried out later, unless its reply was
+   `error journal-unsure`.
 
 ## Other rules that a technician would notice
 - A new panel has every valve closed, every regulator at 0 and the manifold at 101 kPa.

@@ -83,21 +83,55 @@ A condition is `VALVE open`, `VALVE closed`, `GAUGE <= KPA` or `GAUGE >= KPA`. A
 or a line's name for its regulator.
 
 ## What's proved
+The panel:
+- The predicted pressure is exactly what the rules under "The panel" give, neither higher nor lower.
 - The step check approves a move exactly when it leaves no oxidizer open with a fuel, and the
   predicted pressure within the limit. No other move is sent to the panel.
-- The step check never refuses to close a valve, or to open the vent or the vacuum.
+- The step check never refuses to close a valve, or to open the vent or the vacuum. When it does
+  refuse a move, the gases or the pressure that it names are really at fault.
+
+The journal:
 - A move is sent to the panel only after the journal has reported its record synced. If the write
   fails, nothing moves.
-- A replay accepts each record that the controller may write, and leaves every valve as the moves
-  that it was given would, in order. The rebuilt panel passes the same two safety rules.
-- A recipe never runs at a step whose interlock fails, and `resume` works exactly when the first
+- Once a hand move, `load`, `start` or `abort` has been read, it's written to the journal exactly
+  when it's allowed, and as it was asked for. It succeeds exactly when that write does. No other
+  command adds an entry.
+- A failed write is marked as one that may remain exactly when the log can't say that it's gone.
+  Each time the controller looks for work, it asks the log to remove such a record, and while the
+  log needs that, it asks to look again within a second.
+
+A restart:
+- Each record that the log reads back is replayed, and the replay accepts each one that the
+  controller may have written. If it refuses one, the controller doesn't start or touch the panel.
+- The valves, the regulators, the manifold's pressure, the recipe and its progress are then just as
+  those records, in order, would leave them. The panel is put in that state, which passes the same
+  two safety rules.
+- A recipe that was underway is `interrupted`. Only `start` or `resume` ever sets a recipe running,
+  and one that isn't running takes no step.
+
+A recipe:
+- It never runs at a step whose interlock fails, and `resume` works exactly when the first
   unfinished step's interlock holds. Steps are journaled in order, with none skipped or repeated.
-- After a restart the recipe isn't running, and time alone never makes a stopped one take a step.
+- When the controller looks for work, a running recipe's next step is written exactly if it's due.
+  If that write fails, the recipe is `stalled`.
+
+The proofs begin at a command or a recipe that has been read, and end at the calls to the panel and
+to the log, which is Stet's `server/wal`. They take the log's word for what's synced, what's gone
+and what it reads back.
 
 ## What's only tested
-- That the disk gives back every synced record after a kill, a power cut or a disk error, and that
-  the panel and the recipe are then put back where they were.
-- The reading of commands and recipes, the wording of replies, the timing of steps, and the
-  handling of connections.
-- The predicted pressures, beyond that they're never below an open line's setting, or below what a
-  sealed manifold held. The simulated panel uses the same model, so it can't contradict them.
+- That the log gives back every synced record, in order, after a kill, a power cut or a disk error,
+  and that a failed write's record is gone within a second of the disk's recovery.
+- That damage to the journal stops the start. The exception is its last record, as NOTES.md says.
+- The reading of commands and recipes, and the wording of replies, including which failures are
+  called `journal-unsure`. Replies about the panel are compared with a plain model.
+- When each step falls due, that the event loop looks for work on time, and the handling of
+  connections.
+
+Nothing checks the rules for the pressure against a real manifold. The simulated panel follows the
+same ones, so it can't contradict a prediction.
+
+## What's checked as it runs
+A record is checked as it's read back, by its checksum and by the same rules as when it was written.
+Before each step, the controller checks again that a recipe is underway and that the step's
+interlock holds. A failure there would be a bug, and would end the program.
