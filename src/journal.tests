@@ -41,26 +41,41 @@ test "the panel isn't put back from a journal that can't be synced" {
   expect Hardware.restore never called
 }
 
-test "damage to any byte stops the start, or loses no more than the last record" {
-  write_journal([by_hand(:set(:argon, 400)), by_hand(:open(:argon)), by_hand(:open(:vent))])
+// Writes a journal on a new disk, flips a bit of the byte at `at` and opens it. Returns false if
+// the file ends before that byte, not counting most of the zeros that it's padded with.
+fn open_with_damage(name: Str, at: Size, was_copied: Bool) -> Bool {
+  with Hardware = SimulatedPanel(), Fs, Disk, FileInfo, FileControl = FakeDisk.new() {
+    write_journal([by_hand(:set(:argon, 400)), by_hand(:open(:argon)), by_hand(:open(:vent))])
 
-  // A start after a crash copies the journal to its other file.
-  if each(false, true) { write_journal([]) }
+    // A start after a crash copies the journal to its other file.
+    if was_copied { write_journal([]) }
 
-  // A file is padded with zeros, of which just the first few are tried.
-  name = each("data/journal.0", "data/journal.1")
-  var contents = copy Disk.files[name]
-  last_used = contents.find_last_where(byte => byte != 0) else panic("a file has a header")
-  contents[each(0..min(last_used + 8, contents.size))] ^= 1
-  Disk.write_file(name, contents)
+    var contents = copy Disk.files[name]
+    last_used = contents.find_last_where(byte => byte != 0) else panic("a file has a header")
+    if at >= min(last_used + 8, contents.size) { return false }
+    contents[at] ^= 1
+    Disk.files[name] = contents
 
-  journal = Journal.open("data") catch e {
-    expect e.cause is :damaged and Hardware.restore never called
-    return
+    journal = Journal.open("data") catch e {
+      expect e.cause is :damaged and Hardware.restore never called
+      return true
+    }
+
+    // The last record can't always be told from one that a power cut tore, so it may be set aside.
+    panel = journal.state.panel
+    expect panel.setpoint(:argon) == 400 and panel.is_open(:argon)
+    expect panel.is_open(:vent) or Disk.files.has("data/journal.torn")
+    wal.ended(journal.log)
+    true
   }
+}
 
-  // The last record can't always be told from one that a power cut tore, so it may be set aside.
-  panel = journal.state.panel
-  expect panel.setpoint(:argon) == 400 and panel.is_open(:argon)
-  expect panel.is_open(:vent) or Disk.files.has("data/journal.torn")
+// The bytes are tried in a loop, since `--thorough` runs each case of an `each` hundreds of times.
+test "damage to any byte stops the start, or loses no more than the last record" {
+  name = each("data/journal.0", "data/journal.1")
+  was_copied = each(false, true)
+  var at = 0
+  while open_with_damage(name, at, was_copied) { at += 1 }
+
+  expect at > 0
 }
