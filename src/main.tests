@@ -127,6 +127,21 @@ test "the panel is rebuilt after a kill, a power loss or a shutdown" {
   })
 }
 
+test "a journal that has lost its end doesn't reopen a valve that was closed" {
+  with_server(() => {
+    _ = send("ann", "set methane 500\nopen methane\n")
+    paths = ["data/journal.0", "data/journal.1"]
+    earlier = paths.map(path => scenarios.read_file_bytes(path) else [])
+    _ = send("ann", "close methane\nopen vent\nclose vent\n")
+    send_sigterm()
+    for i, path in paths { write_file(path, earlier[i]) }
+
+    since = checkpoint()
+    start([])
+    expect since.exit_codes() == [4]
+  })
+}
+
 test "a move that can't be journaled isn't made" {
   with_server(() => {
     set_disk_fault(each(:full, :error))
