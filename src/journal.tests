@@ -41,41 +41,73 @@ test "the panel isn't put back from a journal that can't be synced" {
   expect Hardware.restore never called
 }
 
-// Writes a journal on a new disk, flips a bit of the byte at `at` and opens it. Returns false if
-// the file ends before that byte, not counting most of the zeros that it's padded with.
-fn open_with_damage(name: Str, at: Size, was_copied: Bool) -> Bool {
+type Damage = flipped_bit | cut_short | zeroed_end | removed
+
+// Returns false if the file ends before the byte at `at`, not counting most of the zeros that it's
+// padded with.
+fn damage_file(name: Str, damage: Damage, at: Size) -> Bool {
+  var contents = copy Disk.files[name]
+  last_used = contents.find_last_where(byte => byte != 0) else panic("no file is blank")
+  if at >= if damage is :removed { 1 } else { min(last_used + 8, contents.size) } { return false }
+  match damage {
+    :flipped_bit => contents[at] ^= 1
+    :cut_short => contents.truncate(at)
+    :zeroed_end => for edit byte in contents[at..] { byte = 0 }
+    :removed => {
+      _ = Disk.files.swap_remove(name)
+      return true
+    }
+  }
+
+  Disk.files[name] = contents
+  true
+}
+
+// Opens the journal, makes the moves and cuts the power. Returns the panel as they left it.
+fn run_until_power_cut(moves: [Move]) -> Panel {
+  var journal = Journal.open("data")
+  for move in moves { journal.commit(:by_hand(move)) }
+
+  wal.ended(journal.log)
+  Disk.restart(0)
+  Hardware.read()
+}
+
+// Makes some moves on a new disk, damages one of the files that they leave, and opens the journal.
+// Returns false if there's no such file, or no such byte in it.
+fn open_with_damage(file: Size, damage: Damage, at: Size, was_copied: Bool) -> Bool {
   with Hardware = SimulatedPanel(), Fs, Disk, FileInfo, FileControl = FakeDisk.new() {
-    write_journal([by_hand(:set(:argon, 400)), by_hand(:open(:argon)), by_hand(:open(:vent))])
+    panel = run_until_power_cut([:set(:argon, 400), :open(:argon), :open(:vent)])
 
     // A start after a crash copies the journal to its other file.
-    if was_copied { write_journal([]) }
+    if was_copied { _ = run_until_power_cut([]) }
 
-    var contents = copy Disk.files[name]
-    last_used = contents.find_last_where(byte => byte != 0) else panic("a file has a header")
-    if at >= min(last_used + 8, contents.size) { return false }
-    contents[at] ^= 1
-    Disk.files[name] = contents
+    names = Disk.files.keys()
+    if file >= names.size or not damage_file(names[file], damage, at) { return false }
 
+    restores = Hardware.restore.calls.size
     journal = Journal.open("data") catch e {
-      expect e.cause is :damaged and Hardware.restore never called
+      expect e.cause is :damaged and Hardware.restore.calls.size == restores
       return true
     }
 
-    // The last record can't always be told from one that a power cut tore, so it may be set aside.
-    panel = journal.state.panel
-    expect panel.setpoint(:argon) == 400 and panel.is_open(:argon)
-    expect panel.is_open(:vent) or Disk.files.has("data/journal.torn")
+    expect journal.state.panel == panel
     wal.ended(journal.log)
     true
   }
 }
 
 // The bytes are tried in a loop, since `--thorough` runs each case of an `each` hundreds of times.
-test "damage to any byte stops the start, or loses no more than the last record" {
-  name = each("data/journal.0", "data/journal.1")
+test "any damage to one of the journal's files stops the start, or loses no move" {
+  damage = each(Damage.all)
   was_copied = each(false, true)
-  var at = 0
-  while open_with_damage(name, at, was_copied) { at += 1 }
+  var file = 0
+  while open_with_damage(file, damage, 0, was_copied) {
+    var at = 1
+    while open_with_damage(file, damage, at, was_copied) { at += 1 }
 
-  expect at > 0
+    file += 1
+  }
+
+  expect file >= 2
 }
