@@ -16,7 +16,8 @@
 2. No move is made that's predicted to take the manifold past its rated limit.
 3. No valve moves before its journal record is synced.
 4. After a crash, the valves, regulators and pressure are just as the journaled moves, in order,
-   would leave them. If a whole record can't be replayed, the controller doesn't start.
+   would leave them. If a record can't be replayed, or one that was counted is missing, the
+   controller doesn't start.
 5. A recipe never starts, resumes or goes on at a step whose interlock fails.
 6. A recipe that was interrupted moves nothing until a technician resumes it, and then no step is
    skipped or done twice.
@@ -36,8 +37,10 @@
   recovers. A restart before then carries it out. The same may go for a step that has `stalled`.
 - The controller won't start if it can't sync the journal that it replayed, as on a full disk after
   a crash.
-- After a power cut, damage to the journal's last record looks like a write that was cut short. The
-  controller logs that, saves the record in journal.torn and starts without it.
+- journal.count says how many records the journal has. If it has fewer, the exit code is 4. Removing
+  journal.count accepts the loss, and the panel is then put as the remaining records left it.
+- A record is counted before its reply is sent. If the count can't be saved, that's only logged. A
+  last record that's damaged and wasn't counted is saved in journal.torn, and the start goes on.
 - The journal is never trimmed. A million moves take 30 MB, and replay in under a second.
 - `pause` and `resume` work while the disk is failing. An `abort` that can't be journaled pauses.
 - A recipe allows half a second before each move. A wait that's cut short starts over in full.

@@ -102,7 +102,8 @@ The journal:
 
 A restart:
 - Each record that the log reads back is replayed, and the replay accepts each one that the
-  controller may have written. If it refuses one, the controller doesn't start or touch the panel.
+  controller may have written. If it refuses one, or there are fewer than journal.count says, the
+  controller doesn't start or touch the panel.
 - The valves, the regulators, the manifold's pressure, the recipe and its progress are then just as
   those records, in order, would leave them. The panel is put in that state, which passes the same
   two safety rules.
@@ -122,7 +123,9 @@ and what it reads back.
 ## What's only tested
 - That the log gives back every synced record, in order, after a kill, a power cut or a disk error,
   and that a failed write's record is gone within a second of the disk's recovery.
-- That damage to the journal stops the start. The exception is its last record, as NOTES.md says.
+- That a start loses no move when one of the journal's files is damaged, cut short or removed: it
+  either has them all, or is refused. An older copy of the whole folder can't be told from the
+  current one.
 - The reading of commands and recipes, and the wording of replies, including which failures are
   called `journal-unsure`. Replies about the panel are compared with a plain model.
 - When each step falls due, that the event loop looks for work on time, and the handling of

@@ -5,10 +5,12 @@ import server/wal
 import ./hardware { Hardware }
 import ./interlock { is_safe }
 import ./panel { Move, Panel }
+import ./record_count
 import ./state { Entry, Refusal, State }
 
 // The log is never checkpointed, so that it keeps every move that was ever made.
-pub type Journal { log: wal.BlockingLog, pub readonly state: State }
+pub type Journal { folder: Path, log: wal.BlockingLog, records: Size, pub readonly state: State }
+  claim @records == @state.entries.size
 
 // Nothing was moved. But if the record `may_remain`, a crash before the disk recovers could lead
 // the next start to replay it.
@@ -22,6 +24,15 @@ pub fn Journal.open(folder: Path) -> Journal {
 
   // **Nothing skipped.** If the replay refuses a record, the panel isn't touched.
   claim before Hardware.restore(_) { State.replay never returned false }
+
+  // **Nothing lost.** Nor is it if there are fewer records than were counted.
+  claim before Hardware.restore(_) {
+    last record_count.read(_) returned counted and State.replay.calls.size >= counted
+  }
+
+  claim before record_count.save(_, count) {
+    count == State.replay.calls.size and last wal.BlockingLog.repair returned true
+  }
 
   // **Restoring.** The panel is put back just as the last record left it, and the controller goes
   // on from that same state.
@@ -43,14 +54,18 @@ pub fn Journal.open(folder: Path) -> Journal {
     last State.replay(replayed, _) returned true and identical(result.state, replayed)
   }
 
-  var state = State()
+  var state = State(), records: Size = 0
   var log = wal.open_blocking(folder, "journal", record => {
     // Each record that the log reads is replayed once, and the log is told if it was refused.
     claim State.replay.calls.size == 1
     claim last State.replay(_, record) returned is_accepted and result == is_accepted
 
+    records += 1
     state.replay(record)
   })
+
+  counted = record_count.read(folder)
+  if records < counted { fail lost_records(records, counted) }
 
   // After a crash, the last record may have been read back without ever having been synced.
   if not log.repair() {
@@ -58,7 +73,16 @@ pub fn Journal.open(folder: Path) -> Journal {
   }
 
   Hardware.restore(state.panel)
-  Journal { log, state }
+  if records > counted { record_count.save(folder, records) }
+  Journal { folder, log, records, state }
+}
+
+fn lost_records(records: Size, counted: Size) -> error.Error {
+  error.failed(
+    "the journal has only {records} of its {counted} records. To accept that, remove journal.count",
+    :damaged,
+    :app,
+  )
 }
 
 spec fn is_record_of(record: [u8], move: Move) -> Bool {
@@ -106,6 +130,12 @@ pub fn Journal.commit(edit self, entry: Entry) {
     identical(@state, old @state) and Hardware.carry_out never called
   }
 
+  // Each record is counted, but only once it has been synced.
+  claim if succeeds { record_count.save called }
+  claim before record_count.save(_, count) {
+    wal.BlockingLog.append returned _ and count == (old @state).entries.size + 1
+  }
+
   if @state.refusal(entry) is some(refusal) { fail refusal }
   @log.append(entry.to_record()) catch e {
     Log.line("couldn't write the journal: {e}")
@@ -114,6 +144,8 @@ pub fn Journal.commit(edit self, entry: Entry) {
 
   @state.apply(entry)
   if entry.move() is some(move) { Hardware.carry_out(move) }
+  @records += 1
+  record_count.save(@folder, @records)
 }
 
 // True while the record of a failed write may still be in the file.

@@ -41,6 +41,24 @@ test "the panel isn't put back from a journal that can't be synced" {
   expect Hardware.restore never called
 }
 
+test "a start counts the records that a crash or an older controller left uncounted" {
+  write_journal([by_hand(:open(:oxygen)), by_hand(:open(:vent))])
+  _ = Journal.open("data")
+  expect record_count.read("data") == 2
+}
+
+test "a move is made even if it can't be counted, and the next one catches up" {
+  var journal = Journal.open("data")
+  Disk.folders["data/journal.count"] = true
+  journal.commit(:by_hand(:open(:vent)))
+  expect Hardware.read().is_open(:vent)
+  expect Log.lines.any(line => line.starts_with("couldn't save the count"))
+
+  _ = Disk.folders.swap_remove("data/journal.count")
+  journal.commit(:by_hand(:close(:vent)))
+  expect record_count.read("data") == 2
+}
+
 type Damage = flipped_bit | cut_short | zeroed_end | removed
 
 // Returns false if the file ends before the byte at `at`, not counting most of the zeros that it's

@@ -139,6 +139,12 @@ test "a journal that has lost its end doesn't reopen a valve that was closed" {
     since = checkpoint()
     start([])
     expect since.exit_codes() == [4]
+    expect since.was_logged("the journal has only 2 of its 5 records")
+
+    // A technician can accept the loss.
+    scenarios.remove_file("data/journal.count")
+    start([])
+    expect open_valves() == ["methane"]
   })
 }
 

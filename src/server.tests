@@ -59,9 +59,11 @@ with fake_net,
 
 const port = 7000
 
+// As in main, the port is taken first, so whoever connects during the replay waits.
 fn run_controller() {
+  listener = net.listen("127.0.0.1", port)
   var server = Server(Controller(Journal.open("data")), "recipes")
-  server.serve(net.listen("127.0.0.1", port))
+  server.serve(listener)
 }
 
 // Connects just after the controller starts, and then takes the steps.
@@ -131,7 +133,7 @@ test "wherever the power fails, each move that was made is journaled, and no ste
   _ = play(1s, [technician("ann", [say(0, "load blend"), say(0, "start"), say(0, "pause")])])
   Disk.restart(0)
 
-  Disk.power_loss_after = each(0..24)
+  Disk.power_loss_after = each(0..56)  // The start and the recipe make 54 changes to the disk.
   _ = play(5s, [technician("ann", [say(0, "resume")])])
   Disk.restart(each(0..4))
   journaled = journaled_moves()
@@ -195,7 +197,7 @@ test "the interlock holds through races, network faults and disk errors" {
 
 test "a technician who floods the controller doesn't hold up another" {
   flood = technician("ann", [test_peers.send(0, "set argon 1\n".repeat(200))])
-  _ = play(1s, [flood, technician("bo", [say(0, "open vent")])])
+  _ = play(2s, [flood, technician("bo", [say(0, "open vent")])])
   expect Hardware.moves.size == 201
   expect Hardware.moves.first_items(5).has(:open(:vent))
 }
@@ -220,6 +222,7 @@ test "a technician who never reads is dropped, and the recipe goes on" {
 }
 
 test "a recipe allows half a second before each move" {
+  sim.set_max_delay(0ms)  // The time that the disk takes would come on top.
   queries = [say(490, "status"), say(20, "status"), say(480, "status"), say(20, "status")]
   heard = play(1100ms, [technician("ann", [say(0, "load blend\nstart")] + queries)])
   expect heard[2..] == [
