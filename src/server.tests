@@ -258,6 +258,20 @@ test "a technician who has left doesn't keep a place" {
   expect unanswered(play(5s, technicians), 257) == [100]
 }
 
+test "a connection that's being closed doesn't keep a technician out" {
+  deaf = technician("deaf", [
+    Step { action: :limit_reads(0, 1000) },
+    test_peers.send(0, "valves\n".repeat(6000) + "oops\n"),
+  ])
+  ann = Client {
+    name: "ann",
+    steps: [Step { after_ms: 5000, action: :dial(port) }, say(0, "open vent")],
+  }
+
+  _ = play(6s, [deaf, ann] + List.filled_by(256, number => bystander(number + 1000)))
+  expect Hardware.moves == [:open(:vent)]
+}
+
 test "a technician who takes no replies for a minute is dropped" {
   seconds = each(55, 65)
   deaf = technician("ann", [
