@@ -272,6 +272,39 @@ test "a connection that's being closed doesn't keep a technician out" {
   expect Hardware.moves == [:open(:vent)]
 }
 
+type Parting = stays | unknown_command | too_long | half_close | close | reset
+
+table step_for(parting: Parting) -> Step {
+  :stays           => say(0, "status")
+  :unknown_command => say(0, "oops")
+  :too_long        => say(0, "a".repeat(300))
+  :half_close      => Step { action: :shutdown }
+  :close           => Step { action: :close }
+  :reset           => Step { action: :reset }
+}
+
+// Connects 2 ms after the one before, and asks for the status at once and again when all have come.
+fn member_of_crowd(number: Int) -> Client {
+  dial = Step { after_ms: 200 + 2 * number, action: :dial(port) }
+  Client { name: "{number}", steps: [dial, say(0, "valves"), say(600, "status")] }
+}
+
+// The cases are tried in a loop, since `--thorough` runs each case of an `each` many times.
+test "however a connection ends, newcomers get in at once, and displace no more than they must" {
+  for parting in Parting.all {
+    for unread in [0, 6000] {
+      first = technician("first", [
+        Step { action: :limit_reads(0, 1000) },
+        test_peers.send(0, "valves\n".repeat(unread)),
+        step_for(parting),
+      ])
+      heard = play(1500ms, [first] + List.filled_by(257, member_of_crowd))
+      expect unanswered(heard, 257) == [0]
+      Disk.restart(0)
+    }
+  }
+}
+
 test "a technician who takes no replies for a minute is dropped" {
   seconds = each(55, 65)
   deaf = technician("ann", [
