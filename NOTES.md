@@ -52,5 +52,6 @@
   dashes and underscores, and its file's name has to be in lower case.
 - Commands and recipes ignore case and blank lines. A command has at most 256 bytes with its ending.
 - All technicians share the one panel and recipe, and take turns a command at a time.
-- Up to 256 can be connected. One more displaces whoever has been silent longest. A client is also
-  dropped if 1 MiB of replies is waiting for it, or it takes none of them for a minute.
+- Up to 256 can be connected. One more displaces a connection that's being closed, or else whoever
+  has been silent longest. A client is also dropped if 1 MiB of replies is waiting for it, or it
+  takes none of them for a minute.

@@ -31,6 +31,7 @@ pub type Server {
   recipes: Path,
   sockets: Conns<SessionId> = Conns.new(limits),
   sessions: Map<SessionId, Session> = Map(),
+  closing: List<SessionId> = [],  // Ended sessions whose sockets still hold a place, oldest first.
   next_id: SessionId = 0,
   was_running: Bool = false,
 }
@@ -79,13 +80,13 @@ fn Server.handle(edit self, take event: conns.Event<SessionId>) {
       session.has_input_ended = true
       session.has_backlog = true
     }
-    :closed(id, _) => _ = @sessions.swap_remove(id)
+    :closed(id, _) => @forget(id)
     :writable(_) => {}
   }
 }
 
-// When the server is full, the session that has been silent longest makes way. Forgotten
-// connections mustn't lock out a technician who needs to close a valve.
+// When the server is full, another connection makes way. Forgotten ones mustn't lock out a
+// technician who needs to close a valve.
 fn Server.admit(edit self, take socket: net.Conn) {
   id = @next_id
   @next_id += 1
@@ -93,10 +94,14 @@ fn Server.admit(edit self, take socket: net.Conn) {
   @sessions[id] = Session { last_heard: Clock.monotonic() }
   if @controller.is_waiting_for_technician() { @send(id, protocol.event(@controller)) }
 
-  if @sessions.size > max_sessions {
-    heard = @sessions.map((other, session) => (session.last_heard, other))
-    if heard.min() is some((_, quietest)) { @disconnect(quietest) }
+  if @sessions.size + @closing.size > max_sessions and @least_needed() is some(other) {
+    @disconnect(other)
   }
+}
+
+// Returns a connection that's being closed anyway, or else the one that has been silent longest.
+fn Server.least_needed(self) -> SessionId? {
+  @closing.first() else (try @sessions.map((id, session) => (session.last_heard, id)).min()).1
 }
 
 fn Server.answer_next_line(edit self, id: SessionId) {
@@ -144,14 +149,19 @@ fn Server.dismiss(edit self, id: SessionId, last_line: Str) {
 
 // Ends a session once its replies have been sent.
 fn Server.close(edit self, id: SessionId) {
-  _ = @sessions.swap_remove(id)
+  if @sessions.swap_remove(id) is not none { @closing.push(id) }
   @sockets.close(id)
 }
 
 // Ends a session at once.
 fn Server.disconnect(edit self, id: SessionId) {
-  _ = @sessions.swap_remove(id)
+  @forget(id)
   @sockets.abort(id)
+}
+
+fn Server.forget(edit self, id: SessionId) {
+  _ = @sessions.swap_remove(id)
+  @closing.retain(other => other != id)
 }
 
 // Gives the replies that are still waiting a moment to go out.

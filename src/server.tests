@@ -291,6 +291,7 @@ fn member_of_crowd(number: Int) -> Client {
 
 // The cases are tried in a loop, since `--thorough` runs each case of an `each` many times.
 test "however a connection ends, newcomers get in at once, and displace no more than they must" {
+  set_time_limit(120s)
   for parting in Parting.all {
     for unread in [0, 6000] {
       first = technician("first", [
