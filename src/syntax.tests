@@ -13,6 +13,10 @@ test "a recipe may have comments, blank lines, capitals and CR LF" {
   ]
 }
 
+test "a comment doesn't hide the steps after a lone CR" {
+  expect problem_in("open methane # fill\rwait 5\rclose methane\r").starts_with("line 1: ")
+}
+
 test "a step reads back from the way it's worded" (step: Step) {
   var text = wording.action(step.action)
   for i, condition in step.conditions {
