@@ -26,6 +26,40 @@ test "a step reads back from the way it's worded" (step: Step) {
   expect parse_recipe("test", text).steps == [step]
 }
 
+// Everything that Unicode takes for the end of a line.
+table Ending          | text: Str {
+  lf                  | "\n"
+  cr_lf               | "\r\n"
+  cr                  | "\r"
+  vertical_tab        | "\u{b}"
+  form_feed           | "\u{c}"
+  next_line           | "\u{85}"
+  line_separator      | "\u{2028}"
+  paragraph_separator | "\u{2029}"
+}
+
+table Comment | text: Str {
+  absent      | ""
+  empty       | "#"
+  words       | "\t# 20 °C"
+}
+
+data WrittenStep { action: Action, comment: Comment, ending: Ending }
+
+test "a recipe is read with every step that an editor shows, or else refused" (
+  first: WrittenStep,
+  rest: List<WrittenStep>,
+) {
+  lines = [first] + rest.first_items(max_steps - 1)
+  text = lines.map(line => "{wording.action(line.action)}{line.comment.text}{line.ending.text}")
+  recipe = parse_recipe("test", text.join("")) catch _ {
+    expect lines.any(line => line.ending is not :lf | :cr_lf)
+    return
+  }
+
+  expect recipe.steps.map(step => step.action) == lines.map(line => line.action)
+}
+
 test "a condition that can't be read is never skipped" {
   conditions = each("", "vent", "vent shut", "vent open and", "and vent open", "manifold < 5")
   expect problem_in("wait 1\n\nopen argon when {conditions}").starts_with("line 3: a condition is")
