@@ -50,6 +50,7 @@
 - A loaded recipe is saved in the journal, so editing its file has no effect until the next `load`.
 - A recipe has 1 to 1000 steps, in a file of at most 1 MiB. Its name is up to 64 letters, digits,
   dashes and underscores, and its file's name has to be in lower case.
+- A recipe's lines end with LF or CR LF. One with another line break inside a line is refused.
 - Commands and recipes ignore case and blank lines. A command has at most 256 bytes with its ending.
 - All technicians share the one panel and recipe, and take turns a command at a time.
 - Up to 256 can be connected. One more displaces a connection that's being closed, or else whoever

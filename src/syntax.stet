@@ -12,6 +12,10 @@ pub fn parse_recipe_name(words: [Str]) -> RecipeName {
 pub fn parse_recipe(name: RecipeName, text: Str) -> Recipe {
   var steps = List<Step>()
   for index, line in text.lines() {
+    if has_line_break(line.trim()) {
+      fail BadSyntax { reason: "line {index + 1}: a line has to end with LF or CR LF" }
+    }
+
     (code, _) = line.cut('#')
     if code.is_blank() { continue }
     step = parse_step(code.lower_ascii().words().list()) catch bad {
@@ -25,6 +29,11 @@ pub fn parse_recipe(name: RecipeName, text: Str) -> Recipe {
     name,
     steps: Steps.of(steps) else fail BadSyntax { reason: "a recipe has 1 to {max_steps} steps" },
   }
+}
+
+// An editor may show what follows one of these as a new line, where a comment would swallow it.
+fn has_line_break(text: Str) -> Bool {
+  ["\r", "\u{b}", "\u{c}", "\u{85}", "\u{2028}", "\u{2029}"].any(mark => text.contains(mark))
 }
 
 fn parse_step(words: [Str]) -> Step {
