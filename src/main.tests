@@ -428,6 +428,22 @@ test "a recipe stalls when the journal can't be written, and can still be stoppe
   })
 }
 
+const restart_warning = "; a restart before the disk recovers may carry out what failed"
+
+test "a technician is warned of a stalled step that a restart may make" {
+  with_server(() => {
+    start_recipe("top-up")
+    wait(600ms)
+    strand_next_record()
+    wait(1s)
+    expect send("ann", "") == "event stalled top-up step 2/4 (open argon){restart_warning}\n"
+
+    mend_disk()
+    wait(1100ms)
+    expect ask("status") == "ok stalled top-up step 2/4 (open argon)"
+  })
+}
+
 test "a step that stalled is made just once, even if a restart finds its record" {
   with_server(() => {
     start_recipe("top-up")
