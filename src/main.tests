@@ -444,6 +444,26 @@ test "a technician is warned of a stalled step that a restart may make" {
   })
 }
 
+test "whenever the disk begins to fail, a restart moves nothing unless the status warned of it" {
+  with_server(() => {
+    if each(false, true) { start_recipe("top-up") } else { _ = ask("close vent") }
+    working_changes = each(0..12)
+    main_host().edit_disk((edit disk) => {
+      disk.failing_changes = [working_changes] + List.filled(1000, 0)
+    })
+
+    wait(2s)
+    _ = ask("open nitrogen")
+    was_warned = ask("status").ends_with(restart_warning)
+    before = [ask("valves"), ask("pressures")]
+
+    kill()
+    mend_disk()
+    start([])
+    expect was_warned or [ask("valves"), ask("pressures")] == before
+  })
+}
+
 test "a step that stalled is made just once, even if a restart finds its record" {
   with_server(() => {
     start_recipe("top-up")
