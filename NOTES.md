@@ -24,7 +24,8 @@
 7. The step check never stops a technician from closing a valve or venting the manifold.
 8. What's journaled for a command is what was asked for.
 9. A command that couldn't be journaled is never carried out later, unless its reply was
-   `error journal-unsure`.
+   `error journal-unsure`. While a restart may carry out a failed command or step, the status
+   says so.
 
 ## Other rules that a technician would notice
 - A new panel has every valve closed, every regulator at 0 and the manifold at 101 kPa.

@@ -63,7 +63,9 @@ A command is one line, and gets one line back: `ok …`, or `error CODE` and a r
 
 A recipe waits when it's `paused`, `held` by an interlock, `stalled` because the journal couldn't be
 written, or `interrupted` by a restart. An `event` line with the status goes to everyone when a
-running recipe stops or finishes, and to anyone who connects while one is waiting.
+running recipe stops or finishes, and to anyone who connects while one is waiting. While a failing
+disk still holds the record of a step or a command that failed, the status ends with
+`; a restart before the disk recovers may carry out what failed`.
 
 The codes are `interlock`, `syntax`, `recipe`, `no-recipe`, `underway`, `not-underway`, `journal`
 and `journal-unsure`. After `unknown-command` or `too-long`, the connection is closed.

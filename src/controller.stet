@@ -59,6 +59,9 @@ pub fn Controller.is_running(self) -> Bool { @mode is :running(_) }
 // True while a recipe is stopped partway, until it's resumed or aborted.
 pub fn Controller.is_waiting_for_technician(self) -> Bool { @mode is not :idle | :running(_) }
 
+// True while a restart may replay the record of a write that failed.
+pub fn Controller.is_journal_unsure(self) -> Bool { @journal.needs_repair() }
+
 // A hand move pauses a running recipe, which could otherwise undo it a moment later.
 pub fn Controller.move_by_hand(edit self, move: Move) {
   claim if succeeds { not @is_running() } else { @mode == old @mode }

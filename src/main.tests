@@ -470,7 +470,7 @@ test "a step that stalled is made just once, even if a restart finds its record"
     wait(600ms)
     strand_next_record()
     wait(1s)
-    expect ask("status") == "ok stalled top-up step 2/4 (open argon)"
+    expect ask("status") == "ok stalled top-up step 2/4 (open argon){restart_warning}"
     expect open_valves() == []
 
     kill()

@@ -19,9 +19,16 @@ pub fn pressures(panel: Panel) -> Text {
   "manifold={panel.manifold} {setpoints}"
 }
 
+// A failed step has no reply, and a failed command's reaches only its sender, so the status is what
+// warns everyone else.
+pub fn status(controller: Controller) -> Text {
+  if not controller.is_journal_unsure() { return progress(controller) }
+  "{progress(controller)}; a restart before the disk recovers may carry out what failed"
+}
+
 // For a recipe that has stopped, this names the condition that fails now, so that a technician can
 // see when a correction has worked.
-pub fn status(controller: Controller) -> Text {
+fn progress(controller: Controller) -> Text {
   current = controller.state()
   job = current.job else return "empty"
   name = job.recipe.name
