@@ -275,6 +275,16 @@ test "the sample recipes run to their ends" {
   })
 }
 
+test "a purge doesn't run with the vacuum open" {
+  with_server(() => {
+    _ = ask("open vacuum")
+    start_recipe("purge")
+    wait(20s)
+    expect ask("status")
+      == "ok held purge step 2/6 (open vent): needs vacuum closed, but it is open"
+  })
+}
+
 test "a wait takes its whole time, and nothing replaces the recipe meanwhile" {
   with_server(() => {
     start_recipe("top-up")
