@@ -17,3 +17,35 @@ test obstacle_to {
   "open argon when oxygen closed"                   => "needs oxygen closed, but it is open"
   "open methane"                                    => "oxidizer oxygen and fuel methane would be open together"
 }
+
+const purge: [u8] = embed "../recipes/purge.recipe"
+const methane_in_air: [u8] = embed "../recipes/methane-in-air.recipe"
+
+// Returns the panel as a recipe leaves it, or none if an interlock holds the recipe.
+fn finish(text: [u8], start: Panel) -> Panel? {
+  var panel = start
+  for step in syntax.parse_recipe("sample", text.utf8_lossy()).steps {
+    if step.obstacle(panel) is not none { return none }
+    if step.move() is some(move) { panel = panel.after(move) }
+  }
+
+  panel
+}
+
+test "whichever valves are open at its start, a sample is held or ends sealed at its pressure" {
+  for (text, pressure) in [(purge, 101), (methane_in_air, 1000)] {
+    for open_bits in 0..1 << Valve.all.size {
+      var start = Panel()
+      for i, valve in Valve.all {
+        if (open_bits >> i) & 1 == 1 { start = start.after(:open(valve)) }
+      }
+
+      if finish(text, start) is some(panel) {
+        expect Valve.all.filter(valve => panel.is_open(valve)) == []
+        expect panel.manifold == pressure
+      } else {
+        expect open_bits != 0
+      }
+    }
+  }
+}
