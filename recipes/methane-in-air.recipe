@@ -4,7 +4,7 @@ set nitrogen 790
 set oxygen 1000
 
 # Start from an empty, sealed manifold.
-open vacuum when vent closed
+open vacuum when vent closed and oxygen closed and nitrous closed and hydrogen closed and argon closed
 wait 5 when manifold <= 0
 close vacuum
 
