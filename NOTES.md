@@ -10,6 +10,11 @@
 - **Who may connect?** SPEC.md has no sign-in, so anyone who can reach the port can move valves.
 - **What's on the panel?** SPEC.md names no gases and no rated limit. The ones in README.md were
   chosen here.
+- **Should a failed `load` forget the recipe that was loaded before?** It's kept, so a script that
+  sends a mistyped `load` and then `start`, without reading the first reply, runs the earlier recipe.
+- **May the journal be trimmed?** It keeps every move, and each `load` adds its whole recipe, which
+  can be 0.7 MB. A start needs room for a copy of it. Once the disk is full, no valve can be closed
+  and the controller can't be restarted.
 
 ## Rules that must always hold
 1. An oxidizer line and a fuel line are never open to the manifold together.

@@ -68,7 +68,8 @@ disk still holds the record of a step or a command that failed, the status ends 
 `; a restart before the disk recovers may carry out what failed`.
 
 The codes are `interlock`, `syntax`, `recipe`, `no-recipe`, `underway`, `not-underway`, `journal`
-and `journal-unsure`. After `unknown-command` or `too-long`, the connection is closed.
+and `journal-unsure`. After `unknown-command` or `too-long`, the connection is closed. A script has
+to read each reply before it hangs up, or its last commands may never arrive.
 
 ## Recipes
 Each line is a move or `wait SECONDS`, and may end with conditions on the panel before that step.
@@ -128,8 +129,9 @@ and what it reads back.
 - That a start loses no move when one of the journal's files is damaged, cut short or removed: it
   either has them all, or is refused. An older copy of the whole folder can't be told from the
   current one.
-- The reading of commands and recipes, and the wording of replies, including which failures are
-  called `journal-unsure`. Replies about the panel are compared with a plain model.
+- The reading of commands, recipes and journal.count, and the wording of replies, including which
+  failures are called `journal-unsure` and when the status warns of a restart. Replies about the
+  panel are compared with a plain model.
 - When each step falls due, that the event loop looks for work on time, and the handling of
   connections.
 
