@@ -1,27 +1,15 @@
 # Notes
 
 ## Open questions
-- **May an oxidizer be let in on top of fuel that's still in the manifold?** SPEC.md only forbids
-  having both lines open together, and a blend such as methane in air needs one after the other. So
-  it's allowed, and the controller doesn't know whether the blend is flammable. A recipe can demand
-  an empty manifold first, with `when manifold <= 0`.
-- **Should a valve close when the journal can't be written?** SPEC.md says that no move is acted on
-  before its record is synced, so even a close is refused while the disk is full or failing.
-- **Who may connect?** SPEC.md has no sign-in, so anyone who can reach the port can move valves.
-- **What's on the panel?** SPEC.md names no gases and no rated limit. The ones in README.md were
-  chosen here.
-- **Should a failed `load` forget the recipe that was loaded before?** It's kept, so a script that
-  sends a mistyped `load` and then `start`, without reading the first reply, runs the earlier recipe.
-- **May the journal be trimmed?** It keeps every move, and each `load` adds its whole recipe, which
-  can be 0.7 MB. A start needs room for a copy of it. Once the disk is full, no valve can be closed
-  and the controller can't be restarted.
+- **Should `open` be refused for a line that's already open?** The blend interlock refuses it, since
+  it applies even if no gas would flow. This can only come up in a state from an older journal.
 
 ## Rules that must always hold
 1. An oxidizer line and a fuel line are never open to the manifold together.
 2. No move is made that's predicted to take the manifold past its rated limit.
 3. No valve moves before its journal record is synced.
-4. After a crash, the valves, regulators and pressure are just as the journaled moves, in order,
-   would leave them. If a record can't be replayed, or one that was counted is missing, the
+4. After a crash, the valves, regulators, pressure and blend are just as the journaled moves, in
+   order, would leave them. If a record can't be replayed, or one that was counted is missing, the
    controller doesn't start.
 5. A recipe never starts, resumes or goes on at a step whose interlock fails.
 6. A recipe that was interrupted moves nothing until a technician resumes it, and then no step is
@@ -31,9 +19,20 @@
 9. A command that couldn't be journaled is never carried out later, unless its reply was
    `error journal-unsure`. While a restart may carry out a failed command or step, the status
    says so.
+10. No oxidizer line is opened or turned up into more than 4% fuel, and no fuel line into more than
+    1% oxidizer, going by the shares that `blend` gives before the move.
+11. The gases add up to the manifold's pressure.
+12. A recipe that's run undisturbed ends as `preview` said.
+13. A journal from before the blend interlock still opens, even with moves that it would now refuse.
 
 ## Other rules that a technician would notice
-- A new panel has every valve closed, every regulator at 0 and the manifold at 101 kPa.
+- A new panel has every valve closed, every regulator at 0 and 101 kPa of nitrogen in the manifold.
+- Each share is rounded by itself, so the six may not add up to exactly 1000000.
+- An open line's regulator can be lowered, or set to what it already is, whatever the blend.
+- A restart doesn't apply the blend interlock to the moves that it replays. An older journal can
+  so bring back an open oxidizer line on top of fuel. It's the next move that's checked.
+- `preview` says that a recipe holds at step 1 where `start` would be refused by that step's
+  interlock. It never carries the status's warning about a failing disk.
 - A restart puts the panel back as it was, open valves included. A shutdown closes none.
 - A regulator's setting is a move like any other: it's checked, journaled and rebuilt.
 - A move that was journaled just before a crash is made at the restart, even if it got no reply.
@@ -41,18 +40,21 @@
   is never run.
 - After `error journal-unsure` nothing has changed, but the record may be in the file until the disk
   recovers. A restart before then carries it out. The same may go for a step that has `stalled`.
+- No valve moves while the journal can't be written, not even to close.
 - The controller won't start if it can't sync the journal that it replayed, as on a full disk after
   a crash.
 - journal.count says how many records the journal has. If it has fewer, the exit code is 4. Removing
   journal.count accepts the loss, and the panel is then put as the remaining records left it.
 - A record is counted before its reply is sent. If the count can't be saved, that's only logged. A
   last record that's damaged and wasn't counted is saved in journal.torn, and the start goes on.
-- The journal is never trimmed. A million moves take 30 MB, and replay in under a second.
+- The journal is never trimmed. A million moves take 30 MB, and replay in under a second. Each `load`
+  adds its whole recipe, which can be 0.7 MB, and a start needs room for a copy of the journal.
 - `pause` and `resume` work while the disk is failing. An `abort` that can't be journaled pauses.
 - A recipe allows half a second before each move. A wait that's cut short starts over in full.
 - A hand correction doesn't resume a recipe. Only `resume` does, and it checks just the next step.
 - `start` is refused if the first step's interlock fails. `load` and `start` are refused while a
   recipe is underway. A finished or aborted recipe can be started again.
+- A `load` that fails keeps the recipe that was loaded before.
 - A loaded recipe is saved in the journal, so editing its file has no effect until the next `load`.
 - A recipe has 1 to 1000 steps, in a file of at most 1 MiB. Its name is up to 64 letters, digits,
   dashes and underscores, and its file's name has to be in lower case.
