@@ -49,12 +49,29 @@ Pressures are absolute, in whole kPa. The manifold is rated for 1000.
 Each line has a regulator, from 0 to 20000. An open line raises the manifold to its regulator's
 setting, even with an outlet open. A sealed manifold keeps its pressure.
 
+## The blend
+The controller keeps each gas's partial pressure, in millionths of a kPa. "In order" means oxygen,
+nitrous, methane, hydrogen, nitrogen, argon. After each move, the first of these that fits applies:
+1. An open line that's set above 0 with the vacuum open, or above 101 with the vent open, sweeps the
+   manifold, which then holds that gas alone. Of several, the highest set wins, then the first in
+   order.
+2. A rise in pressure is all the gas of the line that raised it.
+3. A fall lowers every gas in proportion, rounded down. The gas that was most plentiful (on a tie,
+   the first in order) takes what's left over.
+
+A gas's share is in whole ppm of the manifold's pressure, to the nearest, halves up. In an empty
+manifold every share is 0.
+
+    > blend
+    ok manifold=101 oxygen=0 nitrous=0 methane=0 hydrogen=0 nitrogen=1000000 argon=0
+
 ## Commands
 A command is one line, and gets one line back: `ok …`, or `error CODE` and a reason.
 
 | Command | What it does |
 |-|-|
 | `valves`, `pressures` | Lists the valves' positions, or the manifold's pressure and the regulators' settings |
+| `blend` | Gives the manifold's pressure and every gas's share |
 | `open VALVE`, `close VALVE`, `set LINE KPA` | Makes a move by hand, which pauses a running recipe |
 | `load NAME` | Loads NAME.recipe |
 | `start`, `pause`, `resume` | Starts the recipe from the top, stops it, or picks up at its first unfinished step |

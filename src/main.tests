@@ -275,6 +275,38 @@ test "the sample recipes run to their ends" {
   })
 }
 
+const new_blend = "manifold=101 oxygen=0 nitrous=0 methane=0 hydrogen=0 nitrogen=1000000 argon=0"
+const no_blend = "manifold=0 oxygen=0 nitrous=0 methane=0 hydrogen=0 nitrogen=0 argon=0"
+
+const sample_blend =
+  "manifold=1000 oxygen=210000 nitrous=0 methane=20000 hydrogen=0 nitrogen=770000 argon=0"
+
+fn make_moves(commands: [Str]) {
+  for command in commands { expect ask(command).starts_with("ok manifold=") }
+}
+
+test "the blend follows a recipe, a venting and a top-up, and comes back after a restart" {
+  with_server(() => {
+    expect ask("blend") == "ok {new_blend}"
+    start_recipe("methane-in-air")
+    wait(20s)
+    expect ask("blend") == "ok {sample_blend}"
+
+    make_moves(["open vent", "close vent"])
+    expect ask("blend") == "ok {sample_blend.replace("manifold=1000", "manifold=101")}"
+
+    make_moves(["open nitrogen", "close nitrogen"])
+    diluted =
+      "ok manifold=790 oxygen=26848 nitrous=0 methane=2557 hydrogen=0 nitrogen=970595 argon=0"
+    expect ask("blend") == diluted
+    restart_after(each(Stop.all))
+    expect ask("blend") == diluted
+
+    make_moves(["open vacuum", "close vacuum"])
+    expect ask("blend") == "ok {no_blend}"
+  })
+}
+
 test "a purge doesn't run with the vacuum open" {
   with_server(() => {
     _ = ask("open vacuum")
@@ -562,14 +594,53 @@ test "the longest name and the largest file make a recipe, and a longer name doe
 }
 
 // A plain version of README.md's panel, which shares no code with the controller.
-type Model { open: Set<Text> = Set(), settings: Map<Text, Int> = Map(), manifold: Int = 101 }
+type Model {
+  open: Set<Text> = Set(),
+  settings: Map<Text, Int> = Map(),
+  manifold: Int = 101,
+  partials: Map<Text, Int> = Map.of_pairs([("nitrogen", 101_000_000)]),
+}
 
 const gases: List<Text> = ["oxygen", "nitrous", "methane", "hydrogen", "nitrogen", "argon"]
 const valve_names: List<Text> = gases + ["vent", "vacuum"]
 
 fn Model.setting(self, gas: Str) -> Int { @settings.get(gas) else 0 }
 
-fn Model.settle(edit self) {
+fn Model.partial(self, gas: Str) -> Int { @partials.get(gas) else 0 }
+
+fn Model.share(self, gas: Str) -> Int {
+  if @manifold == 0 { return 0 }
+  @partial(gas) / @manifold + if 2 * (@partial(gas) % @manifold) >= @manifold { 1 } else { 0 }
+}
+
+fn Model.can_sweep(self, gas: Str) -> Bool {
+  is_pumped = @open.has("vacuum") and @setting(gas) > 0
+  is_vented = @open.has("vent") and @setting(gas) > 101
+  @open.has(gas) and (is_pumped or is_vented)
+}
+
+// `moved` is the valve or the regulator that was just moved.
+fn Model.settle(edit self, moved: Str) {
+  earlier = @manifold
+  @settle_pressure()
+  sweepers = gases.filter(gas => @can_sweep(gas)).sorted_by(gas => -@setting(gas))
+  if sweepers.first() is some(gas) {
+    @partials = Map.of_pairs([(gas, @manifold * 1_000_000)])
+  } else if @manifold > earlier {
+    @partials[moved] = @partial(moved) + (@manifold - earlier) * 1_000_000
+  } else if @manifold < earlier {
+    by_plenty = gases.sorted_by(gas => -@partial(gas))
+    var left = @manifold * 1_000_000
+    for gas in by_plenty[1..] {
+      @partials[gas] = @partial(gas) * @manifold / earlier
+      left -= @partial(gas)
+    }
+
+    @partials[by_plenty[0]] = left
+  }
+}
+
+fn Model.settle_pressure(edit self) {
   if @open.has("vent") and @manifold > 101 { @manifold = 101 }
   if @open.has("vacuum") { @manifold = 0 }
   for gas in gases {
@@ -582,16 +653,21 @@ fn Model.is_safe(self) -> Bool {
   not is_mixing and @manifold <= 1000
 }
 
-// The replies to `valves` and `pressures`.
+// The replies to `valves`, `pressures` and `blend`.
 fn Model.readings(self) -> Text {
   positions = valve_names.map(name => "{name}={if @open.has(name) { "open" } else { "closed" }}")
   settings = gases.map(gas => "{gas}={@setting(gas)}")
+  shares = gases.map(gas => "{gas}={@share(gas)}")
   "ok {positions.join(" ")}\nok manifold={@manifold} {settings.join(" ")}\n"
+    + "ok manifold={@manifold} {shares.join(" ")}\n"
 }
 
 table Setting | kpa: Int {
   off         | 0
+  trace       | 4
   low         | 50
+  vented      | 101
+  sweeping    | 102
   middle      | 400
   rated       | 1000
   over        | 1001
@@ -630,8 +706,9 @@ fn expect_agreement_with_model(acts: [Act]) {
         restart_after(stop)
       } else {
         var next = copy model
-        reply = ask(next.make(act))
-        next.settle()
+        command = next.make(act)
+        reply = ask(command)
+        next.settle(command.words().list()[1])
         if next.is_safe() {
           expect reply == "ok manifold={next.manifold}"
           model = next
@@ -640,7 +717,7 @@ fn expect_agreement_with_model(acts: [Act]) {
         }
       }
 
-      expect send("gauges", "valves\npressures\n") == model.readings()
+      expect send("gauges", "valves\npressures\nblend\n") == model.readings()
       close("gauges")
     }
   })
@@ -648,6 +725,20 @@ fn expect_agreement_with_model(acts: [Act]) {
 
 test "through moves and restarts, the replies agree with a plain model" (acts: Acts) {
   expect_agreement_with_model(acts)
+}
+
+// Generated moves seldom leave much gas in the manifold, so these are made of whole fills.
+type Fills = List<(ValveIndex, Setting, Bool)> where it.size <= 12
+
+test "through fills and ventings, the replies agree with a plain model" (fills: Fills) {
+  var acts = List<Act>()
+  for (valve, setting, is_left_open) in fills {
+    if GasIndex.of(valve) is some(gas) { acts.push(:set(gas, setting)) }
+    acts.push(:open(valve))
+    if not is_left_open { acts.push(:close(valve)) }
+  }
+
+  expect_agreement_with_model(acts + [:open(6), :restart(:kill)])
 }
 
 test "every line is read back as it was left, after a restart" {

@@ -1,6 +1,8 @@
 // The gas-handling panel: its valves, its regulators and the manifold that they share.
 must not panic
 
+import ./blend { Blend, differs_only_in, gases, is_in_proportion, is_pure }
+
 // A supply line feeds the manifold through a regulator, and an outlet empties it.
 pub type Role = oxidizer | fuel | inert | outlet
 
@@ -32,7 +34,11 @@ pub type Panel {
   open: [Bool; valve_count] = [false; valve_count],
   setpoints: [Kpa; valve_count] = [0; valve_count],
   pub readonly manifold: Kpa = atmosphere,
+  pub readonly blend: Blend = Blend.pure(:nitrogen, atmosphere),
 }
+  // The gases add up to the manifold's pressure.
+  claim @blend.kpa == @manifold
+
   // An outlet has no regulator.
   claim @setpoints[Int(Valve.vent)] == 0 and @setpoints[Int(Valve.vacuum)] == 0
 
@@ -42,7 +48,7 @@ pub type Panel {
   }
 
 pub fn Panel.new() -> Panel {
-  claim result.manifold == 101
+  claim result.manifold == 101 and is_pure(result.blend, :nitrogen)
   claim every valve: Valve { not result.is_open(valve) and result.setpoint(valve) == 0 }
 
   Panel {}
@@ -66,6 +72,33 @@ spec fn settled_pressure(panel: Panel, earlier: Int) -> Int {
   highest_supply = max(oxidizer, max(fuel, inert))
   if panel.is_open(:vacuum) { return highest_supply }
   max(highest_supply, if panel.is_open(:vent) { min(earlier, 101) } else { earlier })
+}
+
+// True if a line is the one that sweeps the manifold, by README.md's first rule for the blend.
+spec fn is_sweeping(panel: Panel, line: Line) -> Bool {
+  kpa = supply(panel, line)
+  is_flowing = (panel.is_open(:vacuum) and kpa > 0) or (panel.is_open(:vent) and kpa > 101)
+  is_flowing and every other: Line {
+    supply(panel, other) < kpa or (supply(panel, other) == kpa and Int(line) <= Int(other))
+  }
+}
+
+// True if `move` took the blend from `earlier` to the one in `panel` by README.md's rules.
+spec fn is_blend_after(panel: Panel, earlier: Blend, move: Move) -> Bool {
+  if gases.any(line => is_sweeping(panel, line)) {
+    every line: Line {
+      if is_sweeping(panel, line) { is_pure(panel.blend, line) }
+    }
+  } else if panel.manifold > earlier.kpa {
+    gases.any(line => {
+      (move == :open(line) or move == :set(line, panel.manifold))
+        and differs_only_in(panel.blend, earlier, line)
+    })
+  } else if panel.manifold < earlier.kpa {
+    is_in_proportion(panel.blend, earlier)
+  } else {
+    identical(panel.blend, earlier)
+  }
 }
 
 // Predicts the panel once a move has been made and the pressure has settled. It doesn't ask whether
@@ -95,6 +128,9 @@ pub fn Panel.after(self, move: Move) -> Panel {
   claim result.manifold <= @manifold
     or Valve.all.any(line => result.is_open(line) and result.setpoint(line) == result.manifold)
 
+  // **Exact blend.**
+  claim is_blend_after(result, @blend, move)
+
   var open = @open, setpoints = @setpoints
   match move {
     :open(valve) => open[Int(valve)] = true
@@ -107,10 +143,27 @@ pub fn Panel.after(self, move: Move) -> Panel {
   if open[Int(Valve.vent)] { manifold = min(manifold, atmosphere) }
   if open[Int(Valve.vacuum)] { manifold = 0 }
 
-  // An outlet isn't trusted to keep up with an open line, which errs toward a higher pressure.
-  for i in 0..valve_count {
-    if open[i] { manifold = max(manifold, setpoints[i]) }
+  // Of the open lines, only the one that's set highest delivers any gas.
+  var supplier = gases[0], supplied: Kpa = 0
+  for line in gases {
+    if open[Int(line)] and setpoints[Int(line)] > supplied {
+      supplier = line
+      supplied = setpoints[Int(line)]
+    }
   }
 
-  Panel { open, setpoints, manifold }
+  // An outlet isn't trusted to keep up with an open line, which errs toward a higher pressure.
+  manifold = max(manifold, supplied)
+
+  is_swept =
+    (open[Int(Valve.vacuum)] and supplied > 0) or (open[Int(Valve.vent)] and supplied > atmosphere)
+  contents = if is_swept {
+    Blend.pure(supplier, manifold)
+  } else if manifold < @manifold {
+    @blend.lowered_to(manifold)
+  } else {
+    @blend.raised_to(manifold, supplier)
+  }
+
+  Panel { open, setpoints, manifold, blend: contents }
 }

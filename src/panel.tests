@@ -20,3 +20,34 @@ test pressure_after {
   [:open(:vacuum)]                   => 0
   [:open(:vacuum), :close(:vacuum), :open(:vent)] => 0
 }
+
+// Lists the gases that the moves leave, each with its share.
+fn blend_after(moves: [Move]) -> Text {
+  var panel = Panel()
+  for move in moves { panel = panel.after(move) }
+
+  present = gases.filter(gas => panel.blend.partial(gas) > 0)
+  present.map(gas => "{gas.name}={panel.blend.share(gas)}").join(" ")
+}
+
+test "a rise is all the gas of the line that raised it" {
+  argon: List<Move> = [:set(:argon, 202), :open(:argon)]
+  expect blend_after(argon) == "nitrogen=500000 argon=500000"
+  expect blend_after(argon + [:set(:oxygen, 202), :open(:oxygen)]) == "nitrogen=500000 argon=500000"
+  expect blend_after(argon + [:open(:oxygen), :set(:oxygen, 404)])
+    == "oxygen=500000 nitrogen=250000 argon=250000"
+}
+
+test "a line sweeps through the vent from 102 kPa, and through the vacuum from 1" {
+  expect blend_after([:open(:argon), :open(:vent), :set(:argon, 101)]) == "nitrogen=1000000"
+  expect blend_after([:open(:argon), :open(:vent), :set(:argon, 102)]) == "argon=1000000"
+  expect blend_after([:open(:argon), :open(:vacuum)]) == ""
+  expect blend_after([:open(:argon), :set(:argon, 1), :open(:vacuum)]) == "argon=1000000"
+}
+
+test "of the lines that could sweep, the highest set wins, and then the first in order" {
+  both: List<Move> = [:open(:vent), :open(:argon), :open(:nitrous), :set(:nitrous, 300)]
+  expect blend_after(both + [:set(:argon, 301)]) == "argon=1000000"
+  expect blend_after(both + [:set(:argon, 301), :set(:argon, 300)]) == "nitrous=1000000"
+  expect blend_after(both + [:set(:argon, 200), :close(:nitrous)]) == "argon=1000000"
+}

@@ -12,6 +12,7 @@ import ./wording
 type Command =
   | valves
   | pressures
+  | blend
   | status
   | move(Move)
   | load(RecipeName)
@@ -29,6 +30,7 @@ fn parse_command(line: [u8]) -> Command {
   match words {
     ["valves"] => :valves
     ["pressures"] => :pressures
+    ["blend"] => :blend
     ["status"] => :status
     ["start"] => :start
     ["pause"] => :pause
@@ -69,7 +71,7 @@ spec fn is_outcome_of(command: Command, earlier: [Entry], later: [Entry]) -> Boo
     }
     :start => later == earlier + [:start]
     :abort => later == earlier + [:abort]
-    :valves | :pressures | :status | :pause | :resume => later == earlier
+    :valves | :pressures | :blend | :status | :pause | :resume => later == earlier
   }
 }
 
@@ -90,7 +92,7 @@ fn run(edit controller: Controller, recipes: Path, command: Command) -> Text {
     :abort => Controller.abort called
     :pause => Controller.pause called
     :resume => succeeds == state.can_take_next_step((old controller).state())
-    :valves | :pressures | :status => succeeds
+    :valves | :pressures | :blend | :status => succeeds
   }
 
   // Only `start` and `resume` set a recipe running, and `pause` and `abort` always stop it.
@@ -105,6 +107,7 @@ fn run(edit controller: Controller, recipes: Path, command: Command) -> Text {
   match command {
     :valves => return "ok {wording.valves(Hardware.read())}"
     :pressures => return "ok {wording.pressures(Hardware.read())}"
+    :blend => return "ok {wording.shares(Hardware.read())}"
     :move(move) => {
       controller.move_by_hand(move)
       return "ok manifold={Hardware.read().manifold}"

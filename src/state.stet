@@ -54,7 +54,8 @@ pub type State {
   // **Exact replay.** Each valve is as the moves so far, made in order, would leave it.
   claim every valve: Valve { @panel.is_open(valve) == is_left_open(@entries, valve) }
 
-  // So are the regulators and the manifold's pressure, which a step's interlock also reads.
+  // So are the regulators and the manifold's pressure and blend, which a step's interlock also
+  // reads.
   claim every valve: Valve { @panel.setpoint(valve) == last_setting(@entries, valve) }
   claim identical(@panel, panel_after(@entries))
 

@@ -1,4 +1,5 @@
 // How the panel, a recipe's steps and the reasons for a refusal are put to a technician.
+import ./blend { gases }
 import ./controller { Controller, Mode }
 import ./interlock { Hazard, rated_limit }
 import ./panel { Panel, Valve }
@@ -17,6 +18,11 @@ pub fn pressures(panel: Panel) -> Text {
   lines = Valve.all.filter(valve => valve.role is not :outlet)
   setpoints = lines.map(line => "{line.name}={panel.setpoint(line)}").join(" ")
   "manifold={panel.manifold} {setpoints}"
+}
+
+pub fn shares(panel: Panel) -> Text {
+  each_share = gases.map(gas => "{gas.name}={panel.blend.share(gas)}").join(" ")
+  "manifold={panel.manifold} {each_share}"
 }
 
 // A failed step has no reply, and a failed command's reaches only its sender, so the status is what
