@@ -1,4 +1,5 @@
 // These tests run the real main on a simulated network, disk and clock.
+import codec
 import server/scenarios {
   checkpoint, close, kill, main_host, power_loss, send_sigterm, set_disk_fault, start, wait,
   write_bytes, write_file,
@@ -145,6 +146,54 @@ test "a journal that has lost its end doesn't reopen a valve that was closed" {
     scenarios.remove_file("data/journal.count")
     start([])
     expect open_valves() == ["methane"]
+  })
+}
+
+// These two are journal.0 in base64, as written by the controller from before it knew the blend.
+// Here `open vacuum`, `close vacuum`, `set hydrogen 660`, `open hydrogen`, `close hydrogen`,
+// `set oxygen 900` and `open oxygen` were made by hand.
+const old_hand_moves = """
+  CjIxODQyMTM0OTYgMSAKCjE0NTUxMDYwMzEgMTUgwXnWwZcXwPgBCgo5Njk4ODEzNjggNDAgwXnWwegcwPgBCgo0MDkxMTAy
+  NDAyIDY0IMF51sIkwcAQpBmUAgoKMTEyODg2MjAwNyA5MiDBedbBlxfAEKQKCjQwOTc0MDAxNTIgMTE3IMF51sHoHMAQpAoK
+  MjQxNTQxMDgxNyAxNDMgwXnWwiTBwJ/hGYQDCgoyNzAwMDY4OTU1IDE3MiDBedbBlxfAn+EKCjE3MTc1OTA1NDIgPTE5OAo=
+  """
+
+// Here a recipe was started on 660 kPa of hydrogen and nitrogen. Its first and third steps opened
+// the oxygen, and it was killed in its fifth. It has a condition of each kind that there was.
+const old_recipe_run = """
+  CjIxODQyMTM0OTYgMSAKCjI0OTMxNTg1MTQgMTUgwXnWwiTBwBCkGZQCCgoyOTM0NzQ4NTM1IDQzIMF51sGXF8AQpAoKMjI2
+  MzA0MTg2NSA2OCDBedbB6BzAEKQKCjI1NjY1MjMwNTEgOTMgwXnWwiTBwJ/hGYQDCgoxMDgzNzg4OTYyIDEyMSDB7r+C3zAB
+  nUNvbGSmAldQm+pjwgzLwBfdGZQCwpk5wV22wJ/hGYQDwSu7wEnHwV8YwZcXwJ/hYcGXF8Cf4cFfGMHoHMCf4WDBXxjBlxfA
+  n+FgwV8YwegcwJ/hYMGOxQFgwV8YwZcXwJ/hCgoxMjYwNDI0NjQ0IDI0NCDA9GEKCjQyNjkxMDA0NDAgMjY0IMJL3QDBXxjB
+  lxfAn+EKCjg2NTUwMjI0MiAyOTQgwkvdAcFfGMHoHMCf4QoKMzM0ODE4MzM5MyAzMjMgwkvdAsFfGMGXF8Cf4QoKMjIwNzc2
+  ODU3MiAzNTMgwkvdA8FfGMHoHMCf4QoKMjczNzA2MDY4NyA9MzgzCg==
+  """
+
+fn start_from_old_journal(encoded: Str, records: Int) {
+  kill()
+  contents = codec.from_base64(encoded.replace("\n", "")) else panic("it's base64")
+  write_file("data/journal.0", contents + List.filled(69_632 - contents.size, u8(0)))
+  write_file("data/journal.1", "\n{"-".repeat(62)}\n")
+  write_file("data/journal.count", "{records}\n")
+  start([])
+}
+
+test "an old journal that put oxygen on hydrogen opens, with the blend that its moves left" {
+  with_server(() => {
+    start_from_old_journal(old_hand_moves, 7)
+    expect open_valves() == ["oxygen"]
+    expect ask("blend")
+      == "ok manifold=900 oxygen=266667 nitrous=0 methane=0 hydrogen=733333 nitrogen=0 argon=0"
+  })
+}
+
+test "an old journal whose recipe put oxygen on hydrogen opens, at the same step" {
+  with_server(() => {
+    start_from_old_journal(old_recipe_run, 10)
+    expect ask("status") == "ok interrupted old step 5/6 (wait 1)"
+    expect open_valves() == []
+    expect ask("pressures")
+      == "ok manifold=900 oxygen=900 nitrous=0 methane=0 hydrogen=660 nitrogen=0 argon=0"
   })
 }
 
