@@ -65,6 +65,11 @@ manifold every share is 0.
     > blend
     ok manifold=101 oxygen=0 nitrous=0 methane=0 hydrogen=0 nitrogen=1000000 argon=0
 
+An oxidizer line can't be opened, or turned up while it's open, if the two fuels' shares add up to
+over 40000 ppm before the move. Nor can a fuel line, if the two oxidizers' add up to over 10000. That
+goes for hand moves and recipes alike, even if no gas would flow or the move would sweep. Dilute the
+blend with an inert gas, sweep it out with one, or pump it out.
+
 ## Commands
 A command is one line, and gets one line back: `ok …`, or `error CODE` and a reason.
 

@@ -1,7 +1,7 @@
 // Runs the loaded recipe a step at a time, and decides when it has to stop.
 import bytes
 import server/wal
-import ./interlock { is_safe }
+import ./interlock { is_approved }
 import ./journal { Journal }
 import ./panel { Move }
 import ./recipe { Action, Recipe }
@@ -65,7 +65,7 @@ pub fn Controller.is_journal_unsure(self) -> Bool { @journal.needs_repair() }
 // A hand move pauses a running recipe, which could otherwise undo it a moment later.
 pub fn Controller.move_by_hand(edit self, move: Move) {
   claim if succeeds { not @is_running() } else { @mode == old @mode }
-  claim wal.BlockingLog.append called == is_safe((old @journal.state.panel).after(move))
+  claim wal.BlockingLog.append called == is_approved(old @journal.state.panel, move)
   claim succeeds == was_journaled(:by_hand(move), old @journal.state, @journal.state)
   claim fails == was_left_alone(old @journal.state, @journal.state)
 

@@ -1,11 +1,22 @@
 // The step check, which every move has to pass, whether it's made by hand or by a recipe.
 must not panic
 
+import ./blend { Blend, Ppm, gases }
 import ./panel { Kpa, Move, Panel, Role, Valve }
 
 pub const rated_limit: Kpa = 1000
 
-pub type Hazard = mixing(oxidizer: Valve, fuel: Valve) | overpressure(predicted: Kpa)
+// The most fuel that an oxidizer may be let into, and the most oxidizer that a fuel may.
+pub const fuel_limit: Ppm = 40_000
+pub const oxidizer_limit: Ppm = 10_000
+
+pub type Hazard =
+  | mixing(oxidizer: Valve, fuel: Valve)
+  | overpressure(predicted: Kpa)
+  | meets_fuel(oxidizer: Valve, ppm: Int)
+  | meets_oxidizer(fuel: Valve, ppm: Int)
+
+pub fn Hazard.is_about_blend(self) -> Bool { self is :meets_fuel(_, _) | :meets_oxidizer(_, _) }
 
 // This is written apart from the check below, and from the table of roles, so that one slip can't
 // change both.
@@ -15,10 +26,41 @@ pub spec fn is_safe(panel: Panel) -> Bool {
   not (has_oxidizer and has_fuel) and panel.manifold <= 1000
 }
 
+spec fn opens_or_turns_up(panel: Panel, move: Move, line: Valve) -> Bool {
+  match move {
+    :open(valve) => valve == line
+    :close(_) => false
+    :set(valve, kpa) => valve == line and panel.is_open(line) and kpa > panel.setpoint(line)
+  }
+}
+
+spec fn fuel_ppm(panel: Panel) -> Int { panel.blend.share(:methane) + panel.blend.share(:hydrogen) }
+
+spec fn oxidizer_ppm(panel: Panel) -> Int {
+  panel.blend.share(:oxygen) + panel.blend.share(:nitrous)
+}
+
+// The blend interlock, which like `is_safe` is written apart from the check.
+spec fn suits_blend(panel: Panel, move: Move) -> Bool {
+  adds_oxidizer =
+    opens_or_turns_up(panel, move, :oxygen) or opens_or_turns_up(panel, move, :nitrous)
+  adds_fuel = opens_or_turns_up(panel, move, :methane) or opens_or_turns_up(panel, move, :hydrogen)
+  not (adds_oxidizer and fuel_ppm(panel) > 40_000)
+    and not (adds_fuel and oxidizer_ppm(panel) > 10_000)
+}
+
+pub spec fn is_approved(panel: Panel, move: Move) -> Bool {
+  is_safe(panel.after(move)) and suits_blend(panel, move)
+}
+
 // Returns why a move mustn't be made, or none if it's approved.
 pub fn hazard_of(panel: Panel, move: Move) -> Hazard? {
-  // **The step check.** A move is approved exactly when it leaves the panel safe.
-  claim (result is none) == is_safe(panel.after(move))
+  // **The step check.** A move is approved exactly when it leaves the panel safe, and suits the
+  // blend.
+  claim (result is none) == is_approved(panel, move)
+
+  // The blend is named only if nothing else is wrong. The replay of older journals relies on that.
+  claim if result is some(hazard) { hazard.is_about_blend() == is_safe(panel.after(move)) }
 
   // A technician can always shut off a gas, or let the pressure out.
   claim if is_safe(panel) and move is :close(_) | :open(:vent) | :open(:vacuum) { result is none }
@@ -37,12 +79,56 @@ pub fn hazard_of(panel: Panel, move: Move) -> Hazard? {
     kpa > 1000 and Valve.all.any(line => moved.is_open(line) and moved.setpoint(line) == kpa)
   }
 
+  // Or else it names the line that was to be let in, and the share that's over the limit.
+  claim if result is some(:meets_fuel(line, ppm)) {
+    line is :oxygen | :nitrous
+      and opens_or_turns_up(panel, move, line)
+      and ppm == fuel_ppm(panel)
+      and ppm > 40_000
+  }
+
+  claim if result is some(:meets_oxidizer(line, ppm)) {
+    line is :methane | :hydrogen
+      and opens_or_turns_up(panel, move, line)
+      and ppm == oxidizer_ppm(panel)
+      and ppm > 10_000
+  }
+
   next = panel.after(move)
   if first_open(next, :oxidizer) is some(oxidizer) and first_open(next, :fuel) is some(fuel) {
     return :mixing(oxidizer, fuel)
   }
 
-  if next.manifold > rated_limit { :overpressure(next.manifold) } else { none }
+  if next.manifold > rated_limit { return :overpressure(next.manifold) }
+  blend_hazard(panel.blend, try valve_let_in(panel, move))
+}
+
+// Returns the valve that a move opens, or the open line that it turns up, even if no gas would
+// flow.
+fn valve_let_in(panel: Panel, move: Move) -> Valve? {
+  match move {
+    :open(valve) => valve
+    :set(line, kpa) if panel.is_open(line) and kpa > panel.setpoint(line) => line
+    :set(_, _) | :close(_) => none
+  }
+}
+
+fn blend_hazard(contents: Blend, valve: Valve) -> Hazard? {
+  match valve.role {
+    :oxidizer => {
+      ppm = share_of(contents, :fuel)
+      if ppm > fuel_limit { :meets_fuel(valve, ppm) } else { none }
+    }
+    :fuel => {
+      ppm = share_of(contents, :oxidizer)
+      if ppm > oxidizer_limit { :meets_oxidizer(valve, ppm) } else { none }
+    }
+    :inert | :outlet => none
+  }
+}
+
+fn share_of(contents: Blend, role: Role) -> Int {
+  gases.sum(gas => if gas.role == role { Int(contents.share(gas)) } else { 0 })
 }
 
 fn first_open(panel: Panel, role: Role) -> Valve? {

@@ -3,7 +3,7 @@ import bytes
 import error
 import server/wal
 import ./hardware { Hardware }
-import ./interlock { is_safe }
+import ./interlock { is_approved, is_safe }
 import ./panel { Move, Panel }
 import ./record_count
 import ./state { Entry, Refusal, State }
@@ -97,7 +97,7 @@ pub fn Journal.commit(edit self, entry: Entry) {
   }
 
   claim before Hardware.carry_out(move) {
-    state.move_in(entry) == move and is_safe((old @state.panel).after(move))
+    state.move_in(entry) == move and is_approved(old @state.panel, move)
   }
 
   // Only an entry that a replay will accept is written, and only once.

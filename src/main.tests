@@ -106,6 +106,37 @@ test "technicians move valves by hand, within the interlocks" {
   })
 }
 
+fn too_much_fuel(ppm: Int) -> Text {
+  "oxygen would meet {ppm} ppm of fuel, over its limit of 40000"
+}
+
+test "oxygen is refused until the fuel has been diluted to 4%" {
+  with_server(() => {
+    make_moves([
+      "open vacuum", "close vacuum", "set hydrogen 20", "open hydrogen", "close hydrogen",
+    ])
+    make_moves(["set oxygen 1000", "set argon 499", "open argon"])
+    expect ask("open oxygen") == "error interlock: {too_much_fuel(40_080)}"
+
+    make_moves(["set argon 500", "open oxygen"])
+    expect ask("blend")
+      == "ok manifold=1000 oxygen=500000 nitrous=0 methane=0 hydrogen=20000 nitrogen=0 argon=480000"
+  })
+}
+
+test "oxygen can't sweep fuel out, but an inert gas can" {
+  with_server(() => {
+    make_moves(["set methane 500", "open methane", "close methane", "open vent", "set oxygen 300"])
+    expect ask("open oxygen") == "error interlock: {too_much_fuel(798_000)}"
+
+    swept = no_blend.replace("manifold=0", "manifold=300")
+    for gas in ["argon", "nitrogen", "oxygen"] {
+      make_moves(["set {gas} 300", "open {gas}"])
+      expect ask("blend") == "ok {swept.replace("{gas}=0", "{gas}=1000000")}"
+    }
+  })
+}
+
 test "a mistake in a move is explained" {
   with_server(() => {
     expect ask("open").starts_with("error syntax: a move is")
@@ -184,6 +215,15 @@ test "an old journal that put oxygen on hydrogen opens, with the blend that its 
     expect open_valves() == ["oxygen"]
     expect ask("blend")
       == "ok manifold=900 oxygen=266667 nitrous=0 methane=0 hydrogen=733333 nitrogen=0 argon=0"
+
+    refused = "error interlock: {too_much_fuel(733_333)}"
+    expect ask("set oxygen 1000") == refused
+    make_moves(["set oxygen 800", "close oxygen"])
+    expect ask("open oxygen") == refused
+
+    restart_after(:kill)
+    expect open_valves() == []
+    expect ask("open oxygen") == refused
   })
 }
 
@@ -194,6 +234,10 @@ test "an old journal whose recipe put oxygen on hydrogen opens, at the same step
     expect open_valves() == []
     expect ask("pressures")
       == "ok manifold=900 oxygen=900 nitrous=0 methane=0 hydrogen=660 nitrogen=0 argon=0"
+
+    expect ask("resume").starts_with("ok running")
+    wait(2s)
+    expect ask("status") == "ok held old step 6/6 (open oxygen): {too_much_fuel(621_111)}"
   })
 }
 
@@ -340,6 +384,8 @@ test "the blend follows a recipe, a venting and a top-up, and comes back after a
     start_recipe("methane-in-air")
     wait(20s)
     expect ask("blend") == "ok {sample_blend}"
+    expect ask("open methane")
+      == "error interlock: methane would meet 210000 ppm of oxidizer, over its limit of 10000"
 
     make_moves(["open vent", "close vent"])
     expect ask("blend") == "ok {sample_blend.replace("manifold=1000", "manifold=101")}"
@@ -702,6 +748,14 @@ fn Model.is_safe(self) -> Bool {
   not is_mixing and @manifold <= 1000
 }
 
+fn Model.can_let_in(self, gas: Str) -> Bool {
+  match gas {
+    "oxygen" | "nitrous" => @share("methane") + @share("hydrogen") <= 40_000
+    "methane" | "hydrogen" => @share("oxygen") + @share("nitrous") <= 10_000
+    else => true
+  }
+}
+
 // The replies to `valves`, `pressures` and `blend`.
 fn Model.readings(self) -> Text {
   positions = valve_names.map(name => "{name}={if @open.has(name) { "open" } else { "closed" }}")
@@ -757,8 +811,11 @@ fn expect_agreement_with_model(acts: [Act]) {
         var next = copy model
         command = next.make(act)
         reply = ask(command)
-        next.settle(command.words().list()[1])
-        if next.is_safe() {
+        moved = command.words().list()[1]
+        next.settle(moved)
+        is_turned_up = model.open.has(moved) and next.setting(moved) > model.setting(moved)
+        is_let_in = act is :open(_) or is_turned_up
+        if next.is_safe() and (not is_let_in or model.can_let_in(moved)) {
           expect reply == "ok manifold={next.manifold}"
           model = next
         } else {

@@ -1,7 +1,7 @@
 // Recipes, and the interlock of each step.
 must not panic
 
-import ./interlock { Hazard, is_safe }
+import ./interlock { Hazard, is_approved, is_safe }
 import ./panel { Kpa, Line, Move, Panel, Valve }
 
 pub const max_steps = 1000
@@ -58,15 +58,28 @@ spec fn is_true_of(panel: Panel, condition: Condition) -> Bool {
   }
 }
 
+spec fn are_conditions_met(step: Step, panel: Panel) -> Bool {
+  every condition in step.conditions { is_true_of(panel, condition) }
+}
+
 // A step's interlock is its own conditions, and the step check for its move.
 pub spec fn interlock_holds(step: Step, panel: Panel) -> Bool {
-  are_conditions_met = every condition in step.conditions { is_true_of(panel, condition) }
-  are_conditions_met and if step.action is :move(move) { is_safe(panel.after(move)) } else { true }
+  are_conditions_met(step, panel)
+    and if step.action is :move(move) { is_approved(panel, move) } else { true }
+}
+
+// The same without the blend interlock, as it was when older journals were written.
+pub spec fn older_interlock_holds(step: Step, panel: Panel) -> Bool {
+  are_conditions_met(step, panel)
+    and if step.action is :move(move) { is_safe(panel.after(move)) } else { true }
 }
 
 // Returns the first part of the step's interlock that fails, if any does.
 pub fn Step.obstacle(self, panel: Panel) -> Obstacle? {
   claim (result is none) == interlock_holds(self, panel)
+  claim if result is some(found) {
+    (found is :hazard(hazard) and hazard.is_about_blend()) == older_interlock_holds(self, panel)
+  }
 
   // The condition that's named is one of this step's, and really does fail.
   claim if result is some(:unmet(condition)) {

@@ -43,7 +43,12 @@ WatchedPanel is Hardware {
 fn WatchedPanel.is_safe(self) -> Bool {
   has_oxidizer = @open.has(:oxygen) or @open.has(:nitrous)
   has_fuel = @open.has(:methane) or @open.has(:hydrogen)
-  not (has_oxidizer and has_fuel) and @open.all(valve => (@setpoints.get(valve) else 0) <= 1000)
+  fuel = @gauges.blend.share(:methane) + @gauges.blend.share(:hydrogen)
+  oxidizer = @gauges.blend.share(:oxygen) + @gauges.blend.share(:nitrous)
+  not (has_oxidizer and has_fuel)
+    and not (has_oxidizer and fuel > 40_000)
+    and not (has_fuel and oxidizer > 10_000)
+    and @open.all(valve => (@setpoints.get(valve) else 0) <= 1000)
 }
 
 fn disk_with_recipe() -> FakeDisk {
@@ -156,6 +161,9 @@ table Command    | text: Str {
   close_hydrogen | "close hydrogen"
   raise_oxygen   | "set oxygen 1001"
   lower_oxygen   | "set oxygen 1000"
+  raise_methane  | "set methane 500"
+  open_vacuum    | "open vacuum"
+  close_vacuum   | "close vacuum"
   load           | "load blend"
   start          | "start"
   pause          | "pause"
@@ -193,6 +201,18 @@ test "the interlock holds through races, network faults and disk errors" {
   operator = technician("cy", [say(0, "load blend"), say(0, "start"), say(2000, "resume")])
   heard = simulate(() => play(10s, rivals + [operator]))
   expect Sim.has_faults() or heard.any(line => line.contains("error interlock"))
+}
+
+test "of two technicians who fill the manifold at once, with a fuel and an oxidizer, one is refused" (
+  ann_ms: Delay,
+  bo_ms: Delay,
+) {
+  rivals = [("oxygen", ann_ms), ("hydrogen", bo_ms)].map(((gas, delay)) => {
+    technician(gas, [say(delay, "set {gas} 500\nopen {gas}\nclose {gas}")])
+  })
+
+  expect play(2s, rivals).count(line => line.contains("error interlock")) == 1
+  expect [Valve.oxygen, Valve.hydrogen].count(gas => Hardware.moves.has(:open(gas))) == 1
 }
 
 test "a technician who floods the controller doesn't hold up another" {

@@ -1,9 +1,9 @@
 // What the journal records, and the state that its entries build. The running controller and the
 // replay after a crash both go through `State.apply`, so they can't come to disagree.
 import bytes { Bytes }
-import ./interlock { Hazard, is_safe }
+import ./interlock { Hazard, is_approved, is_safe }
 import ./panel { Move, Panel, Valve }
-import ./recipe { Action, Obstacle, Recipe, Step, interlock_holds }
+import ./recipe { Action, Obstacle, Recipe, Step, interlock_holds, older_interlock_holds }
 
 // One record of the journal.
 pub type Entry =
@@ -160,7 +160,7 @@ fn State.step_refusal(self, index: Size) -> Refusal? {
 
 // Returns why an entry can't come next, or none if it can.
 pub fn State.refusal(self, entry: Entry) -> Refusal? {
-  claim if entry is :by_hand(move) { (result is none) == is_safe(@panel.after(move)) }
+  claim if entry is :by_hand(move) { (result is none) == is_approved(@panel, move) }
 
   // **Steps in order.** Only the first unfinished step can be taken, and only if its interlock
   // holds.
@@ -187,8 +187,30 @@ pub fn State.refusal(self, entry: Entry) -> Refusal? {
   }
 }
 
+// True if this controller may write an entry next, or one from before the blend interlock may have.
+// A record doesn't say which of them wrote it.
+pub fn State.can_replay(self, entry: Entry) -> Bool {
+  claim if @refusal(entry) is none { result }
+
+  // **Older journals.** Only the blend interlock is waived.
+  claim result == match entry {
+    :by_hand(move) => is_safe(@panel.after(move))
+    :start => @job is some(job)
+      and job.stage is not :underway(_)
+      and older_interlock_holds(job.recipe.steps[0], @panel)
+    :step(index, action) => @next_index() == index
+      and @next_step() is some(step)
+      and step.action == action
+      and older_interlock_holds(step, @panel)
+    :load(_) | :abort => @refusal(entry) is none
+  }
+
+  reason = @refusal(entry) else return true
+  reason is :hazard(hazard) | :blocked(_, :hazard(hazard)) and hazard.is_about_blend()
+}
+
 pub fn State.apply(edit self, entry: Entry) {
-  proved require @refusal(entry) is none
+  proved require @can_replay(entry)
   claim @entries == old @entries + [entry]
 
   // A step finishes just itself, and a hand move leaves the recipe where it was.
@@ -221,12 +243,12 @@ fn Job.go_to_step(edit self, index: Size) {
   @stage = if index < @recipe.steps.size { :underway(index) } else { :finished }
 }
 
-// Applies the journal's next record. Returns false for one that the controller couldn't have
+// Applies the journal's next record. Returns false for one that no controller could have
 // written at this point, which means that the journal is damaged.
 pub fn State.replay(edit self, record: [u8]) -> Bool {
-  // Whatever the controller was allowed to write is replayed, as the same entry.
+  // Whatever a controller was allowed to write is replayed, as the same entry.
   claim every entry: Entry {
-    if bytes.spells(record, entry) and (old self).refusal(entry) is none {
+    if bytes.spells(record, entry) and (old self).can_replay(entry) {
       result and @entries == old @entries + [entry]
     }
   }
@@ -234,14 +256,14 @@ pub fn State.replay(edit self, record: [u8]) -> Bool {
   // Nothing else is: a record is applied as an entry that was allowed next, or else refused.
   claim if result {
     bytes.try_decode<Entry>(record) is some(entry)
-      and (old self).refusal(entry) is none
+      and (old self).can_replay(entry)
       and @entries == old @entries + [entry]
   } else {
     identical(self, old self)
   }
 
   entry = bytes.try_decode<Entry>(record) else return false
-  if @refusal(entry) is not none { return false }
+  if not @can_replay(entry) { return false }
   @apply(entry)
   true
 }

@@ -64,3 +64,24 @@ test "a failing interlock stops a start, and a step" {
   expect loaded_then([:by_hand(:open(:vent))]).refusal(:start) == blocked
   expect loaded_then([:start, :by_hand(:open(:vent))]).refusal(open_argon) == blocked
 }
+
+test "a replay waives the blend interlock, and nothing else" {
+  var state = State()
+  rich: [Move] = [:set(:methane, 500), :open(:methane), :close(:methane)]
+  for move in rich { expect state.replay(Entry.by_hand(move).to_record()) }
+
+  open_oxygen = Entry.step(0, :move(:open(:oxygen)))
+  recipe = syntax.parse_recipe("rich", "open oxygen when vent closed")
+  expect state.replay(Entry.load(recipe).to_record())
+  for entry in [Entry.start, open_oxygen] {
+    expect state.refusal(entry) == :blocked(0, :hazard(:meets_fuel(:oxygen, 798_000)))
+    faults: [Move] = [:open(:vent), :open(:hydrogen), :set(:oxygen, 1001)]
+    for fault in faults {
+      var faulty = copy state
+      expect faulty.replay(Entry.by_hand(fault).to_record())
+      expect not faulty.replay(entry.to_record())
+    }
+
+    expect state.replay(entry.to_record())
+  }
+}

@@ -1,7 +1,7 @@
 // How the panel, a recipe's steps and the reasons for a refusal are put to a technician.
 import ./blend { gases }
 import ./controller { Controller, Mode }
-import ./interlock { Hazard, rated_limit }
+import ./interlock { Hazard, fuel_limit, oxidizer_limit, rated_limit }
 import ./panel { Panel, Valve }
 import ./recipe { Action, Condition, Gauge, Obstacle }
 import ./state { Refusal }
@@ -118,5 +118,9 @@ fn hazard(found: Hazard) -> Text {
       "oxidizer {oxidizer.name} and fuel {fuel.name} would be open together"
     :overpressure(predicted) =>
       "the manifold would reach {predicted} kPa, over its limit of {rated_limit}"
+    :meets_fuel(oxidizer, ppm) =>
+      "{oxidizer.name} would meet {ppm} ppm of fuel, over its limit of {fuel_limit}"
+    :meets_oxidizer(fuel, ppm) =>
+      "{fuel.name} would meet {ppm} ppm of oxidizer, over its limit of {oxidizer_limit}"
   }
 }
