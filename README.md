@@ -104,8 +104,9 @@ samples.
     wait 60 when argon open
     close argon
 
-A condition is `VALVE open`, `VALVE closed`, `GAUGE <= KPA` or `GAUGE >= KPA`. A gauge is `manifold`,
-or a line's name for its regulator.
+A condition is `VALVE open`, `VALVE closed`, `GAUGE <= KPA`, `GAUGE >= KPA`, `blend GAS <= PPM` or
+`blend GAS >= PPM`. A gauge is `manifold`, or a line's name for its regulator. `blend` compares a
+gas's share with a number from 0 to 1000000.
 
 ## What's proved
 The panel:

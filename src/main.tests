@@ -435,6 +435,32 @@ test "a recipe holds at a step whose interlock fails" {
   })
 }
 
+const top = "set argon 202\nopen argon\nclose argon\nwait 1 when blend argon >= 600000"
+
+test "a recipe holds for a blend, across a restart, until it's corrected" {
+  with_server(() => {
+    write_file("recipes/top.recipe", top)
+    _ = send("ann", "load top\nstart\n")
+    wait(2s)
+    place = "top step 4/4 (wait 1): needs blend argon >= 600000, but it is 500000"
+    expect send("ann", "") == "event held {place}\n"
+
+    restart_after(:kill)
+    expect ask("status") == "ok interrupted {place}"
+    make_moves(["set argon 303", "open argon", "close argon"])
+    expect ask("resume") == "ok running top step 4/4 (wait 1)"
+  })
+}
+
+test "a bad condition on the blend makes a recipe unloadable" {
+  with_server(() => {
+    for condition in ["vent <= 5", "manifold <= 5", "argon <= 1000001"] {
+      write_file("recipes/bad.recipe", "wait 1 when blend {condition}")
+      expect ask("load bad").starts_with("error recipe: bad.recipe: line 1: ")
+    }
+  })
+}
+
 test "a recipe that can't be loaded says why, and can't be started" {
   with_server(() => {
     write_file("recipes/typo.recipe", "\u{feff}open argon\nset vent 3\n")

@@ -1,6 +1,7 @@
 // Recipes, and the interlock of each step.
 must not panic
 
+import ./blend { Ppm }
 import ./interlock { Hazard, is_approved, is_safe }
 import ./panel { Kpa, Line, Move, Panel, Valve }
 
@@ -21,7 +22,13 @@ pub type Action = move(Move) | wait(seconds: u32)
 
 pub type Gauge = manifold | regulator(Line)
 
-pub type Condition = open(Valve) | closed(Valve) | at_most(Gauge, Kpa) | at_least(Gauge, Kpa)
+pub type Condition =
+  | open(Valve)
+  | closed(Valve)
+  | at_most(Gauge, Kpa)
+  | at_least(Gauge, Kpa)
+  | share_at_most(Line, Ppm)
+  | share_at_least(Line, Ppm)
 
 // Why a step can't be taken.
 pub type Obstacle = unmet(Condition) | hazard(Hazard)
@@ -43,6 +50,8 @@ fn Condition.is_met(self, panel: Panel) -> Bool {
     :closed(valve) => not panel.is_open(valve)
     :at_most(gauge, kpa) => gauge.reading(panel) <= kpa
     :at_least(gauge, kpa) => gauge.reading(panel) >= kpa
+    :share_at_most(gas, ppm) => panel.blend.share(gas) <= ppm
+    :share_at_least(gas, ppm) => panel.blend.share(gas) >= ppm
   }
 }
 
@@ -55,6 +64,8 @@ spec fn is_true_of(panel: Panel, condition: Condition) -> Bool {
     :at_least(:manifold, kpa) => panel.manifold >= kpa
     :at_most(:regulator(line), kpa) => panel.setpoint(line) <= kpa
     :at_least(:regulator(line), kpa) => panel.setpoint(line) >= kpa
+    :share_at_most(gas, ppm) => panel.blend.share(gas) <= ppm
+    :share_at_least(gas, ppm) => panel.blend.share(gas) >= ppm
   }
 }
 

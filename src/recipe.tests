@@ -18,6 +18,14 @@ test obstacle_to {
   "open methane"                                    => "oxidizer oxygen and fuel methane would be open together"
 }
 
+test "a condition on the blend is about one gas's share, and allows equality" {
+  expect obstacle_to("wait 1 when blend oxygen <= 495000 and blend oxygen >= 495000") == "none"
+  expect obstacle_to("wait 1 when blend oxygen >= 495001")
+    == "needs blend oxygen >= 495001, but it is 495000"
+  expect obstacle_to("open methane when blend nitrogen <= 504999")
+    == "needs blend nitrogen <= 504999, but it is 505000"
+}
+
 const purge: [u8] = embed "../recipes/purge.recipe"
 const methane_in_air: [u8] = embed "../recipes/methane-in-air.recipe"
 

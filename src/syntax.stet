@@ -1,4 +1,5 @@
 // Reads the words of a command, and the text of a recipe. A move is written the same way in both.
+import ./blend { Ppm, gases }
 import ./panel { Kpa, Line, Move, Valve, max_setpoint }
 import ./recipe { Action, Condition, Gauge, Recipe, RecipeName, Step, Steps, max_steps }
 
@@ -58,12 +59,18 @@ fn parse_action(words: [Str]) -> Action {
 
 fn parse_condition(words: [Str]) -> Condition {
   match words {
+    ["blend", gas, "<=", ppm] => :share_at_most(parse_gas(gas), parse_ppm(ppm))
+    ["blend", gas, ">=", ppm] => :share_at_least(parse_gas(gas), parse_ppm(ppm))
+    ["blend", ..] => fail BadSyntax {
+      reason: "a condition on the blend is `blend GAS <= PPM` or `blend GAS >= PPM`",
+    }
     [valve, "open"] => :open(parse_valve(valve))
     [valve, "closed"] => :closed(parse_valve(valve))
     [gauge, "<=", kpa] => :at_most(parse_gauge(gauge), parse_kpa(kpa))
     [gauge, ">=", kpa] => :at_least(parse_gauge(gauge), parse_kpa(kpa))
     else => fail BadSyntax {
-      reason: "a condition is `VALVE open`, `VALVE closed`, `GAUGE <= KPA` or `GAUGE >= KPA`",
+      reason: "a condition is `VALVE open`, `VALVE closed`, `GAUGE <= KPA`, `GAUGE >= KPA`, "
+        + "`blend GAS <= PPM` or `blend GAS >= PPM`",
     }
   }
 }
@@ -96,4 +103,16 @@ fn parse_line(word: Str) -> Line {
 fn parse_kpa(word: Str) -> Kpa {
   if word.parse_digits(10) is some(number) and Kpa.of(number) is some(kpa) { return kpa }
   fail BadSyntax { reason: "a pressure is a whole number of kPa, from 0 to {max_setpoint}" }
+}
+
+fn parse_gas(word: Str) -> Line {
+  gases.first_where(gas => gas.name == word) else {
+    names = gases.map(gas => gas.name).join(", ")
+    fail BadSyntax { reason: "the gases are {names}" }
+  }
+}
+
+fn parse_ppm(word: Str) -> Ppm {
+  if word.parse_digits(10) is some(number) and Ppm.of(number) is some(ppm) { return ppm }
+  fail BadSyntax { reason: "a share is a whole number of ppm, from 0 to 1000000" }
 }

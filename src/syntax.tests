@@ -70,6 +70,23 @@ test "a strict comparison isn't taken for one that allows equality" {
   expect problem.starts_with("line 1: a condition is")
 }
 
+test "`blend` is followed by a gas, a comparison and a share, and nothing else" {
+  expect problem_in("wait 1 when blend argon >= 0 and Blend Argon <= 1000000") == "none"
+  for gas in ["vent", "vacuum", "manifold", "fuel"] {
+    expect problem_in("wait 1 when blend {gas} <= 5").starts_with("line 1: the gases are oxygen, ")
+  }
+
+  for ppm in ["1000001", "-1", "+1", "0.5", "4%", "99999999999999999999"] {
+    expect problem_in("wait 1 when blend argon <= {ppm}").starts_with("line 1: a share is")
+  }
+
+  for rest in [
+    "", "open", "<= 5", "argon", "argon open", "argon < 5", "argon = 5", "argon <= 5 ppm",
+  ] {
+    expect problem_in("wait 1 when blend {rest}").starts_with("line 1: a condition on the blend is")
+  }
+}
+
 test "a bad action or gauge is reported with its line" {
   expect problem_in("open argon if vent closed").starts_with("line 1: a move is")
   expect problem_in("when vent closed").starts_with("line 1: a move is")

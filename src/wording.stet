@@ -76,6 +76,8 @@ pub fn condition(wanted: Condition) -> Text {
     :closed(valve) => "{valve.name} closed"
     :at_most(gauge, kpa) => "{gauge_name(gauge)} <= {kpa}"
     :at_least(gauge, kpa) => "{gauge_name(gauge)} >= {kpa}"
+    :share_at_most(gas, ppm) => "blend {gas.name} <= {ppm}"
+    :share_at_least(gas, ppm) => "blend {gas.name} >= {ppm}"
   }
 }
 
@@ -93,6 +95,7 @@ pub fn obstacle(found: Obstacle, panel: Panel) -> Text {
       actual: Text = match wanted {
         :open(valve) | :closed(valve) => position(panel.is_open(valve))
         :at_most(gauge, _) | :at_least(gauge, _) => "{gauge.reading(panel)}"
+        :share_at_most(gas, _) | :share_at_least(gas, _) => "{panel.blend.share(gas)}"
       }
 
       "needs {condition(wanted)}, but it is {actual}"
