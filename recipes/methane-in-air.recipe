@@ -12,8 +12,12 @@ open methane when manifold <= 0 and methane >= 20 and methane <= 20 and vacuum c
 close methane
 
 # Dilute the fuel before any oxygen goes in.
-open nitrogen when manifold >= 20 and manifold <= 20 and nitrogen >= 790 and nitrogen <= 790
+open nitrogen when manifold >= 20 and manifold <= 20 and nitrogen >= 790 and nitrogen <= 790 and blend methane >= 1000000
 close nitrogen
 
-open oxygen when manifold >= 790 and manifold <= 790 and oxygen >= 1000
+open oxygen when manifold >= 790 and manifold <= 790 and oxygen >= 1000 and blend methane >= 25316 and blend nitrogen >= 974684
 close oxygen
+
+# Check the blend in a step of its own, so that a wrong one doesn't keep the oxygen open. Shares are
+# rounded, so each is held to its exact value.
+wait 0 when manifold >= 1000 and blend oxygen >= 210000 and blend oxygen <= 210000 and blend methane >= 20000 and blend methane <= 20000 and blend nitrogen >= 770000 and blend nitrogen <= 770000 and blend nitrous <= 0 and blend hydrogen <= 0 and blend argon <= 0

@@ -402,6 +402,29 @@ test "the blend follows a recipe, a venting and a top-up, and comes back after a
   })
 }
 
+// Kills the controller once methane-in-air has let its methane in, and swaps that for hydrogen.
+fn swap_methane_for_hydrogen() {
+  start_recipe("methane-in-air")
+  wait(8700ms)
+  restart_after(:kill)
+  expect ask("status") == "ok interrupted methane-in-air step 9/13 (open nitrogen)"
+  make_moves(["open vacuum", "close vacuum", "set hydrogen 20", "open hydrogen", "close hydrogen"])
+}
+
+const needs_methane = "needs blend methane >= 1000000, but it is 0"
+
+test "methane-in-air doesn't go on with hydrogen in place of its methane" {
+  with_server(() => {
+    swap_methane_for_hydrogen()
+    for _ in 0..3 {
+      expect ask("resume") == "error interlock: step 9: {needs_methane}"
+      wait(20s)
+      expect open_valves() == []
+      expect ask("blend").starts_with("ok manifold=20 oxygen=0 ")
+    }
+  })
+}
+
 test "a purge doesn't run with the vacuum open" {
   with_server(() => {
     _ = ask("open vacuum")

@@ -57,3 +57,54 @@ test "whichever valves are open at its start, a sample is held or ends sealed at
     }
   }
 }
+
+const promised_blend =
+  "manifold=1000 oxygen=210000 nitrous=0 methane=20000 hydrogen=0 nitrogen=770000 argon=0"
+
+// Runs methane-in-air, making those of the hand moves that are approved before the step at `index`.
+// Returns the blend, or none if the recipe is held.
+fn blend_with_meddling(index: Int, meddling: [Move]) -> Text? {
+  var panel = Panel()
+  for i, step in syntax.parse_recipe("sample", methane_in_air.utf8_lossy()).steps {
+    for move in meddling {
+      if i == index and interlock.hazard_of(panel, move) is none { panel = panel.after(move) }
+    }
+
+    if step.obstacle(panel) is not none { return none }
+    if step.move() is some(move) { panel = panel.after(move) }
+  }
+
+  wording.shares(panel)
+}
+
+// A technician lets the manifold out or not, lets one gas in, and puts its regulator back.
+test "whichever gas is let in by hand partway, methane-in-air is held or makes its blend" {
+  expect blend_with_meddling(0, []) == promised_blend
+  settings = Map.of_pairs([(Valve.methane, 20), (Valve.nitrogen, 790), (Valve.oxygen, 1000)])
+  releases: [List<Move>] = [[], [:open(:vent), :close(:vent)], [:open(:vacuum), :close(:vacuum)]]
+  for index in 0..13 {
+    for release in releases {
+      for gas in blend.gases {
+        setting = Kpa(settings.get(gas) else 0)
+        for kpa in [Kpa(20), 790, 1000] {
+          fill: List<Move> = [:set(gas, kpa), :open(gas), :close(gas), :set(gas, setting)]
+          if blend_with_meddling(index, release + fill) is some(made) {
+            expect made == promised_blend
+          }
+        }
+      }
+    }
+  }
+}
+
+// Nothing can come between the last step and the finish, so this covers any hand moves at all.
+test "methane-in-air's last step moves nothing, and allows just the blend that it promises" {
+  last =
+    syntax.parse_recipe("sample", methane_in_air.utf8_lossy()).steps.last() else panic("no steps")
+  expect last.move() is none and last.conditions.has(:at_least(:manifold, interlock.rated_limit))
+  shares: [Ppm] = [210_000, 0, 20_000, 0, 770_000, 0]
+  for i, gas in blend.gases {
+    expect last.conditions.has(:share_at_most(gas, shares[i]))
+    expect shares[i] == 0 or last.conditions.has(:share_at_least(gas, shares[i]))
+  }
+}
