@@ -79,6 +79,7 @@ A command is one line, and gets one line back: `ok …`, or `error CODE` and a r
 | `blend` | Gives the manifold's pressure and every gas's share |
 | `open VALVE`, `close VALVE`, `set LINE KPA` | Makes a move by hand, which pauses a running recipe |
 | `load NAME` | Loads NAME.recipe |
+| `preview` | Says how the loaded recipe would end, and changes nothing |
 | `start`, `pause`, `resume` | Starts the recipe from the top, stops it, or picks up at its first unfinished step |
 | `abort` | Gives up the recipe, and leaves the valves as they are |
 | `status` | Says `empty`, `ready`, `running` or `finished`, or why the recipe is waiting for `resume` |
@@ -107,6 +108,12 @@ samples.
 A condition is `VALVE open`, `VALVE closed`, `GAUGE <= KPA`, `GAUGE >= KPA`, `blend GAS <= PPM` or
 `blend GAS >= PPM`. A gauge is `manifold`, or a line's name for its regulator. `blend` compares a
 gas's share with a number from 0 to 1000000.
+
+`preview` works through the loaded recipe on the panel as it stands, from the first unfinished step
+if it's underway, and else from the top. It gives the final blend, or the first step that would hold:
+
+    ok finishes purge manifold=101 oxygen=0 nitrous=0 methane=0 hydrogen=0 nitrogen=1000000 argon=0
+    ok holds rich step 4/4 (open oxygen): oxygen would meet 495000 ppm of fuel, over its limit of 40000
 
 ## What's proved
 The panel:

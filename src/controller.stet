@@ -4,7 +4,7 @@ import server/wal
 import ./interlock { is_approved }
 import ./journal { Journal }
 import ./panel { Move }
-import ./recipe { Action, Recipe }
+import ./recipe { Action, Ending, Recipe }
 import ./state { Entry, Refusal, State, can_start, can_take_next_step }
 
 // The time that a recipe allows before each move, for the panel to settle after the last one.
@@ -41,6 +41,22 @@ spec fn was_journaled(entry: Entry, before: State, after: State) -> Bool {
 
 spec fn was_left_alone(before: State, after: State) -> Bool {
   identical(after, before) and wal.BlockingLog.append never returned _
+}
+
+spec fn preview_of(current: State) -> Ending? { (try current.job).preview(current.panel) }
+
+// True if a run has ended just as `ending` says, or isn't over and still has that preview.
+spec fn keeps_to(ending: Ending?, controller: Controller) -> Bool {
+  current = controller.journal.state
+  match controller.mode {
+    :idle => current.job?.stage == :finished
+      and ending is some(:finishes(panel))
+      and identical(panel, current.panel)
+    :held => ending is some(:holds(index, obstacle, panel))
+      and current.next_step_refusal() == :blocked(index, obstacle)
+      and identical(panel, current.panel)
+    :running(_) | :paused | :stalled | :interrupted => identical(preview_of(current), ending)
+  }
 }
 
 pub fn Controller.new(take journal: Journal) -> Controller {
@@ -84,6 +100,7 @@ pub fn Controller.load(edit self, recipe: Recipe) {
 
 pub fn Controller.start(edit self) {
   claim if succeeds { @is_running() } else { @mode == old @mode }
+  claim if succeeds { keeps_to(preview_of(old @journal.state), self) }
   claim wal.BlockingLog.append called == can_start(old @journal.state)
   claim succeeds == was_journaled(:start, old @journal.state, @journal.state)
   claim fails == was_left_alone(old @journal.state, @journal.state)
@@ -148,6 +165,9 @@ pub fn Controller.tick(edit self) {
     identical(@journal.state, old @journal.state)
       and @mode == if wal.BlockingLog.append called { :stalled } else { old @mode }
   }
+
+  // **As previewed.** No step changes the preview, until the run ends just as that said.
+  claim if (old self).is_running() { keeps_to(preview_of(old @journal.state), self) }
 
   // **Repair.** Whatever the recipe is doing, the log is asked to remove any failed write's record,
   // which a restart would otherwise carry out.

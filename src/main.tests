@@ -416,6 +416,7 @@ const needs_methane = "needs blend methane >= 1000000, but it is 0"
 test "methane-in-air doesn't go on with hydrogen in place of its methane" {
   with_server(() => {
     swap_methane_for_hydrogen()
+    expect ask("preview") == "ok holds methane-in-air step 9/13 (open nitrogen): {needs_methane}"
     for _ in 0..3 {
       expect ask("resume") == "error interlock: step 9: {needs_methane}"
       wait(20s)
@@ -471,6 +472,8 @@ test "a recipe holds for a blend, across a restart, until it's corrected" {
     restart_after(:kill)
     expect ask("status") == "ok interrupted {place}"
     make_moves(["set argon 303", "open argon", "close argon"])
+    expect ask("preview")
+      == "ok finishes top manifold=303 oxygen=0 nitrous=0 methane=0 hydrogen=0 nitrogen=333333 argon=666667"
     expect ask("resume") == "ok running top step 4/4 (wait 1)"
   })
 }
@@ -481,6 +484,72 @@ test "a bad condition on the blend makes a recipe unloadable" {
       write_file("recipes/bad.recipe", "wait 1 when blend {condition}")
       expect ask("load bad").starts_with("error recipe: bad.recipe: line 1: ")
     }
+  })
+}
+
+test "a preview gives the final blend, and changes nothing" {
+  with_server(() => {
+    expect ask("preview") == "error no-recipe: load one first"
+    expect ask("load methane-in-air") == "ok ready methane-in-air"
+    expect ask("preview") == "ok finishes methane-in-air {sample_blend}"
+    expect ask("blend") == "ok {new_blend}"
+    expect ask("status") == "ok ready methane-in-air"
+  })
+}
+
+test "a preview names the step that would hold, with the reason that the status then gives" {
+  with_server(() => {
+    write_file(
+      "recipes/rich.recipe",
+      "set hydrogen 200\nopen hydrogen\nclose hydrogen\nopen oxygen",
+    )
+    _ = ask("load rich")
+    place = "rich step 4/4 (open oxygen): {too_much_fuel(495_000)}"
+    expect ask("preview") == "ok holds {place}"
+
+    _ = ask("start")
+    wait(3s)
+    expect ask("status") == "ok held {place}"
+    expect ask("resume") == "error interlock: step 4: {too_much_fuel(495_000)}"
+
+    make_moves(["open vacuum"])
+    expect ask("preview") == "ok finishes rich {no_blend}"
+    expect ask("resume") == "ok running rich step 4/4 (open oxygen)"
+    wait(1s)
+    expect ask("status") == "ok finished rich"
+
+    // Once it has finished, the preview is from the top again.
+    expect ask("preview")
+      == "ok holds rich step 2/4 (open hydrogen): oxidizer oxygen and fuel hydrogen would be open together"
+  })
+}
+
+test "`blend` and `preview` don't disturb a running recipe, and work while the disk is failing" {
+  with_server(() => {
+    start_top_up_until_wait()
+    wait(50s)
+    if each(false, true) {
+      set_disk_fault(each(:full, :error))
+      expect ask("open vacuum").starts_with("error journal")
+    }
+
+    topped_up = "manifold=300 oxygen=0 nitrous=0 methane=0 hydrogen=0 nitrogen=336667 argon=663333"
+    expect ask("blend") == "ok {topped_up}"
+    expect ask("preview") == "ok finishes top-up {topped_up}"
+
+    set_disk_fault(:ok)
+    wait(10s)
+    expect ask("status") == "ok finished top-up"
+  })
+}
+
+test "a preview leaves out a move that couldn't be journaled" {
+  with_server(() => {
+    _ = ask("load top-up")
+    before = [ask("blend"), ask("preview")]
+    strand_next_record()
+    expect ask("open vacuum") == unsure
+    expect [ask("blend"), ask("preview")] == before
   })
 }
 
@@ -885,7 +954,7 @@ test "through moves and restarts, the replies agree with a plain model" (acts: A
 // Generated moves seldom leave much gas in the manifold, so these are made of whole fills.
 type Fills = List<(ValveIndex, Setting, Bool)> where it.size <= 12
 
-test "through fills and ventings, the replies agree with a plain model" (fills: Fills) {
+fn acts_for(fills: Fills) -> List<Act> {
   var acts = List<Act>()
   for (valve, setting, is_left_open) in fills {
     if GasIndex.of(valve) is some(gas) { acts.push(:set(gas, setting)) }
@@ -893,7 +962,36 @@ test "through fills and ventings, the replies agree with a plain model" (fills: 
     if not is_left_open { acts.push(:close(valve)) }
   }
 
-  expect_agreement_with_model(acts + [:open(6), :restart(:kill)])
+  acts
+}
+
+test "through fills and ventings, the replies agree with a plain model" (fills: Fills) {
+  expect_agreement_with_model(acts_for(fills) + [:open(6), :restart(:kill)])
+}
+
+test "whatever the recipe and the panel, an undisturbed run ends as its preview said" (
+  by_hand: Fills,
+  steps: Fills,
+) {
+  with_server(() => {
+    var model = Model {}
+    for act in acts_for(by_hand) { _ = ask(model.make(act)) }
+
+    var text = "wait 1\n"
+    for act in acts_for(steps) { text.add("{model.make(act)}\n") }
+
+    write_file("recipes/any.recipe", text)
+    _ = ask("load any")
+    preview = ask("preview")
+    _ = ask("start")
+    wait(30s)
+    status = ask("status")
+    if status == "ok finished any" {
+      expect preview == ask("blend").replace("ok ", "ok finishes any ")
+    } else {
+      expect preview == status.replace("ok held ", "ok holds ")
+    }
+  })
 }
 
 test "every line is read back as it was left, after a restart" {

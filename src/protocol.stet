@@ -1,7 +1,7 @@
 // The line protocol: what a technician may send, and the reply to each command.
 import ./controller { Controller }
 import ./hardware { Hardware }
-import ./journal { WriteFailed }
+import ./journal { Journal, WriteFailed }
 import ./panel { Move }
 import ./recipe { RecipeName }
 import ./recipe_files { BadRecipe }
@@ -14,6 +14,7 @@ type Command =
   | pressures
   | blend
   | status
+  | preview
   | move(Move)
   | load(RecipeName)
   | start
@@ -32,6 +33,7 @@ fn parse_command(line: [u8]) -> Command {
     ["pressures"] => :pressures
     ["blend"] => :blend
     ["status"] => :status
+    ["preview"] => :preview
     ["start"] => :start
     ["pause"] => :pause
     ["resume"] => :resume
@@ -71,7 +73,7 @@ spec fn is_outcome_of(command: Command, earlier: [Entry], later: [Entry]) -> Boo
     }
     :start => later == earlier + [:start]
     :abort => later == earlier + [:abort]
-    :valves | :pressures | :blend | :status | :pause | :resume => later == earlier
+    :valves | :pressures | :blend | :status | :preview | :pause | :resume => later == earlier
   }
 }
 
@@ -92,7 +94,13 @@ fn run(edit controller: Controller, recipes: Path, command: Command) -> Text {
     :abort => Controller.abort called
     :pause => Controller.pause called
     :resume => succeeds == state.can_take_next_step((old controller).state())
+    :preview => succeeds == ((old controller).state().job is not none)
     :valves | :pressures | :blend | :status => succeeds
+  }
+
+  // A question changes nothing, and doesn't need the disk.
+  claim if command is :blend | :preview {
+    identical(controller, old controller) and Journal.commit never called
   }
 
   // Only `start` and `resume` set a recipe running, and `pause` and `abort` always stop it.
@@ -108,6 +116,11 @@ fn run(edit controller: Controller, recipes: Path, command: Command) -> Text {
     :valves => return "ok {wording.valves(Hardware.read())}"
     :pressures => return "ok {wording.pressures(Hardware.read())}"
     :blend => return "ok {wording.shares(Hardware.read())}"
+    :preview => {
+      current = controller.state()
+      job = current.job else fail Refusal.no_recipe
+      return "ok {wording.preview(job.recipe, job.preview(current.panel))}"
+    }
     :move(move) => {
       controller.move_by_hand(move)
       return "ok manifold={Hardware.read().manifold}"

@@ -103,3 +103,30 @@ pub fn Step.obstacle(self, panel: Panel) -> Obstacle? {
 
   :hazard(try interlock.hazard_of(panel, try @move()))
 }
+
+// How a run ends, and the panel as it is then.
+pub type Ending = finishes(Panel) | holds(index: Size, obstacle: Obstacle, panel: Panel)
+
+// How a run from the step at `index` ends, if nothing else moves the panel.
+pub spec fn ending_from(steps: [Step], index: Size, panel: Panel) -> Ending {
+  if index >= steps.size { return :finishes(panel) }
+  if steps[index].obstacle(panel) is some(found) { return :holds(index, found, panel) }
+  later = if steps[index].action is :move(move) { panel.after(move) } else { panel }
+  ending_from(steps, index + 1, later)
+}
+
+pub fn Recipe.preview(self, first: Size, start: Panel) -> Ending {
+  proved require first < @steps.size
+  claim identical(result, ending_from(@steps, first, start))
+
+  var panel = start
+  for index in first..@steps.size {
+    invariant identical(ending_from(@steps, index, panel), ending_from(@steps, first, start))
+
+    step = @steps[index]
+    if step.obstacle(panel) is some(found) { return :holds(index, found, panel) }
+    if step.move() is some(move) { panel = panel.after(move) }
+  }
+
+  :finishes(panel)
+}

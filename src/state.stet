@@ -3,7 +3,7 @@
 import bytes { Bytes }
 import ./interlock { Hazard, is_approved, is_safe }
 import ./panel { Move, Panel, Valve }
-import ./recipe { Action, Obstacle, Recipe, Step, interlock_holds, older_interlock_holds }
+import ./recipe { Action, Ending, Obstacle, Recipe, Step, interlock_holds, older_interlock_holds }
 
 // One record of the journal.
 pub type Entry =
@@ -237,6 +237,11 @@ pub fn State.apply(edit self, entry: Entry) {
     :step(index, _) => if edit @job is some(job) { job.go_to_step(index + 1) }
     :abort => if edit @job is some(job) { job.stage = :ready }
   }
+}
+
+// Works through the recipe from its first unfinished step if it's underway, and else from the top.
+pub fn Job.preview(self, panel: Panel) -> Ending {
+  @recipe.preview(if @stage is :underway(next) { next } else { 0 }, panel)
 }
 
 fn Job.go_to_step(edit self, index: Size) {

@@ -3,7 +3,7 @@ import ./blend { gases }
 import ./controller { Controller, Mode }
 import ./interlock { Hazard, fuel_limit, oxidizer_limit, rated_limit }
 import ./panel { Panel, Valve }
-import ./recipe { Action, Condition, Gauge, Obstacle }
+import ./recipe { Action, Condition, Ending, Gauge, Obstacle, Recipe }
 import ./state { Refusal }
 
 pub fn valves(panel: Panel) -> Text {
@@ -42,13 +42,22 @@ fn progress(controller: Controller) -> Text {
     :ready => "ready {name}"
     :finished => "finished {name}"
     :underway(index) => {
-      step = job.recipe.steps[index]
-      place = "step {index + 1}/{job.recipe.steps.size} ({action(step.action)})"
-      summary = "{mode_name(controller.mode)} {name} {place}"
-      found = step.obstacle(current.panel) else return summary
+      summary = "{mode_name(controller.mode)} {place(job.recipe, index)}"
+      found = job.recipe.steps[index].obstacle(current.panel) else return summary
       "{summary}: {obstacle(found, current.panel)}"
     }
   }
+}
+
+pub fn preview(loaded: Recipe, ending: Ending) -> Text {
+  match ending {
+    :finishes(panel) => "finishes {loaded.name} {shares(panel)}"
+    :holds(index, found, panel) => "holds {place(loaded, index)}: {obstacle(found, panel)}"
+  }
+}
+
+fn place(loaded: Recipe, index: Size) -> Text {
+  "{loaded.name} step {index + 1}/{loaded.steps.size} ({action(loaded.steps[index].action)})"
 }
 
 table mode_name(mode: Mode) -> Str {
