@@ -1,6 +1,7 @@
 // What's in the manifold: each gas's partial pressure, and how it changes as gas goes in or out.
 must not panic
 
+import arrays
 import ./panel { Kpa, Line, max_setpoint }
 
 // A gas is known by its line. Ties go to the first in this order.
@@ -86,12 +87,48 @@ pub fn Blend.lowered_to(self, kpa: Kpa) -> Blend {
   proved require kpa < @kpa
   claim result.kpa == kpa and is_in_proportion(result, self)
 
-  var partials = @partials, most_plentiful = 0
+  var partials = arrays.map(@partials, partial => Partial(partial * kpa / @kpa))
+  var most_plentiful = 0
   for i in 0..gases.size {
-    partials[i] = @partials[i] * kpa / @kpa
     if @partials[i] > @partials[most_plentiful] { most_plentiful = i }
   }
 
+  // Rounding down never leaves too much, so what's left over isn't negative.
+  prove every i in 0..gases.size { partials[i] * @kpa <= @partials[i] * kpa }
+  spec kept = partials[0] + partials[1] + partials[2] + partials[3] + partials[4] + partials[5]
+  prove kept * @kpa <= total(self) * kpa
+  prove kept <= kpa * million
+  prove partials.sum() == kept
+  prove partials[most_plentiful] <= kept
   partials[most_plentiful] += kpa * million - partials.sum()
   Blend { kpa, partials }
+}
+
+// True if two gases together are at most `ppm` of a blend, with no rounding.
+pub spec fn is_scarce(blend: Blend, first: Line, second: Line, ppm: Int) -> Bool {
+  blend.partial(first) + blend.partial(second) <= ppm * blend.kpa
+}
+
+// A gas that's under a sixth of the blend isn't the most plentiful, so it's only rounded down.
+pub proof fn a_fall_keeps_scarce(
+  later: Blend,
+  earlier: Blend,
+  first: Line,
+  second: Line,
+  ppm: Int,
+) {
+  require 0 <= ppm <= 100_000,
+    is_in_proportion(later, earlier),
+    is_scarce(earlier, first, second, ppm)
+  claim is_scarce(later, first, second, ppm)
+
+  prove earlier.partial(first) + earlier.partial(second) <= 100_000 * earlier.kpa
+  prove not is_most_plentiful(earlier, first)
+  prove not is_most_plentiful(earlier, second)
+  prove later.partial(first) * earlier.kpa <= earlier.partial(first) * later.kpa
+  prove later.partial(second) * earlier.kpa <= earlier.partial(second) * later.kpa
+  prove (earlier.partial(first) + earlier.partial(second)) * later.kpa
+    <= ppm * earlier.kpa * later.kpa
+  prove (later.partial(first) + later.partial(second)) * earlier.kpa
+    <= ppm * later.kpa * earlier.kpa
 }

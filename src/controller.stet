@@ -5,7 +5,7 @@ import ./interlock { is_approved }
 import ./journal { Journal }
 import ./panel { Move }
 import ./recipe { Action, Ending, Recipe }
-import ./state { Entry, Refusal, State, can_start, can_take_next_step }
+import ./state { Entry, Refusal, State, can_start, can_take_next_step, preview_of }
 
 // The time that a recipe allows before each move, for the panel to settle after the last one.
 const settling_time = 500ms
@@ -42,8 +42,6 @@ spec fn was_journaled(entry: Entry, before: State, after: State) -> Bool {
 spec fn was_left_alone(before: State, after: State) -> Bool {
   identical(after, before) and wal.BlockingLog.append never returned _
 }
-
-spec fn preview_of(current: State) -> Ending? { (try current.job).preview(current.panel) }
 
 // True if a run has ended just as `ending` says, or isn't over and still has that preview.
 spec fn keeps_to(ending: Ending?, controller: Controller) -> Bool {

@@ -1,7 +1,7 @@
 // The step check, which every move has to pass, whether it's made by hand or by a recipe.
 must not panic
 
-import ./blend { Blend, Ppm, gases }
+import ./blend { Blend, Ppm, gases, is_scarce }
 import ./panel { Kpa, Move, Panel, Role, Valve }
 
 pub const rated_limit: Kpa = 1000
@@ -133,4 +133,40 @@ fn share_of(contents: Blend, role: Role) -> Int {
 
 fn first_open(panel: Panel, role: Role) -> Valve? {
   Valve.all.first_where(valve => valve.role == role and panel.is_open(valve))
+}
+
+// These go by the partial pressures, so they allow for the 1 ppm that rounding two shares can hide.
+spec fn has_little_fuel(panel: Panel) -> Bool {
+  is_scarce(panel.blend, :methane, :hydrogen, 40_001)
+}
+
+spec fn has_little_oxidizer(panel: Panel) -> Bool {
+  is_scarce(panel.blend, :oxygen, :nitrous, 10_001)
+}
+
+// The manifold is short of fuel or of oxidizer, and no open line could make up for that.
+spec fn is_starved(panel: Panel) -> Bool {
+  has_oxidizer = panel.is_open(:oxygen) or panel.is_open(:nitrous)
+  has_fuel = panel.is_open(:methane) or panel.is_open(:hydrogen)
+  (has_little_fuel(panel) or has_little_oxidizer(panel))
+    and (has_little_fuel(panel) or not has_oxidizer)
+    and (has_little_oxidizer(panel) or not has_fuel)
+}
+
+// **No rich blends.** The interlock only looks at the blend before a move. This shows that that's
+// enough: from a new panel, no approved moves lead to over 4% fuel together with over 1% oxidizer.
+pub proof fn approved_moves_keep_it_starved(before: Panel, move: Move) {
+  claim is_starved(Panel())
+  claim if is_starved(before) and is_approved(before, move) { is_starved(before.after(move)) }
+
+  next = before.after(move)
+  prove if fuel_ppm(before) <= 40_000 { has_little_fuel(before) }
+  prove if oxidizer_ppm(before) <= 10_000 { has_little_oxidizer(before) }
+  if has_little_fuel(before) and not next.is_open(:methane) and not next.is_open(:hydrogen) {
+    panel.closed_lines_keep_scarce(before, move, :methane, :hydrogen, 40_001)
+  }
+
+  if has_little_oxidizer(before) and not next.is_open(:oxygen) and not next.is_open(:nitrous) {
+    panel.closed_lines_keep_scarce(before, move, :oxygen, :nitrous, 10_001)
+  }
 }

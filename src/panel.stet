@@ -1,7 +1,7 @@
 // The gas-handling panel: its valves, its regulators and the manifold that they share.
 must not panic
 
-import ./blend { Blend, differs_only_in, gases, is_in_proportion, is_pure }
+import ./blend { Blend, differs_only_in, gases, is_in_proportion, is_pure, is_scarce }
 
 // A supply line feeds the manifold through a regulator, and an outlet empties it.
 pub type Role = oxidizer | fuel | inert | outlet
@@ -166,4 +166,28 @@ pub fn Panel.after(self, move: Move) -> Panel {
   }
 
   Panel { open, setpoints, manifold, blend: contents }
+}
+
+// Two gases that are scarce stay so while their lines are closed.
+pub proof fn closed_lines_keep_scarce(
+  panel: Panel,
+  move: Move,
+  first: Line,
+  second: Line,
+  ppm: Int,
+) {
+  require 0 <= ppm <= 100_000, is_scarce(panel.blend, first, second, ppm)
+  require not panel.after(move).is_open(first), not panel.after(move).is_open(second)
+  claim is_scarce(panel.after(move).blend, first, second, ppm)
+
+  next = panel.after(move)
+  if gases.any(line => is_sweeping(next, line)) {
+    prove next.blend.partial(first) == 0 and next.blend.partial(second) == 0
+  } else if next.manifold > panel.manifold {
+    prove next.blend.partial(first) == panel.blend.partial(first)
+    prove next.blend.partial(second) == panel.blend.partial(second)
+    prove ppm * panel.blend.kpa <= ppm * next.blend.kpa
+  } else if next.manifold < panel.manifold {
+    blend.a_fall_keeps_scarce(next.blend, panel.blend, first, second, ppm)
+  }
 }

@@ -119,7 +119,8 @@ fn run(edit controller: Controller, recipes: Path, command: Command) -> Text {
     :preview => {
       current = controller.state()
       job = current.job else fail Refusal.no_recipe
-      return "ok {wording.preview(job.recipe, job.preview(current.panel))}"
+      ending = current.preview() else panic("a loaded recipe has a preview")
+      return "ok {wording.preview(job.recipe, ending)}"
     }
     :move(move) => {
       controller.move_by_hand(move)

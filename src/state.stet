@@ -3,7 +3,9 @@
 import bytes { Bytes }
 import ./interlock { Hazard, is_approved, is_safe }
 import ./panel { Move, Panel, Valve }
-import ./recipe { Action, Ending, Obstacle, Recipe, Step, interlock_holds, older_interlock_holds }
+import ./recipe {
+  Action, Ending, Obstacle, Recipe, Step, ending_from, interlock_holds, older_interlock_holds,
+}
 
 // One record of the journal.
 pub type Entry =
@@ -143,6 +145,19 @@ pub spec fn can_start(state: State) -> Bool {
     and interlock_holds(job.recipe.steps[0], state.panel)
 }
 
+// What `preview` says, if a recipe is loaded.
+pub spec fn preview_of(state: State) -> Ending? {
+  job = try state.job
+  ending_from(job.recipe.steps, state.next_index() else 0, state.panel)
+}
+
+// Works through the recipe from its first unfinished step if it's underway, and else from the top.
+pub fn State.preview(self) -> Ending? {
+  claim identical(result, preview_of(self))
+
+  (try @job).recipe.preview(@next_index() else 0, @panel)
+}
+
 // Returns why the first unfinished step can't be taken now, or none if it can.
 pub fn State.next_step_refusal(self) -> Refusal? {
   claim (result is none) == can_take_next_step(self)
@@ -237,11 +252,6 @@ pub fn State.apply(edit self, entry: Entry) {
     :step(index, _) => if edit @job is some(job) { job.go_to_step(index + 1) }
     :abort => if edit @job is some(job) { job.stage = :ready }
   }
-}
-
-// Works through the recipe from its first unfinished step if it's underway, and else from the top.
-pub fn Job.preview(self, panel: Panel) -> Ending {
-  @recipe.preview(if @stage is :underway(next) { next } else { 0 }, panel)
 }
 
 fn Job.go_to_step(edit self, index: Size) {

@@ -57,7 +57,8 @@ pub fn preview(loaded: Recipe, ending: Ending) -> Text {
 }
 
 fn place(loaded: Recipe, index: Size) -> Text {
-  "{loaded.name} step {index + 1}/{loaded.steps.size} ({action(loaded.steps[index].action)})"
+  step = loaded.steps.get(index) else panic("a recipe stops at one of its steps")
+  "{loaded.name} step {index + 1}/{loaded.steps.size} ({action(step.action)})"
 }
 
 table mode_name(mode: Mode) -> Str {
