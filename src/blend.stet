@@ -123,12 +123,8 @@ pub proof fn a_fall_keeps_scarce(
   claim is_scarce(later, first, second, ppm)
 
   prove earlier.partial(first) + earlier.partial(second) <= 100_000 * earlier.kpa
-  prove not is_most_plentiful(earlier, first)
-  prove not is_most_plentiful(earlier, second)
   prove later.partial(first) * earlier.kpa <= earlier.partial(first) * later.kpa
   prove later.partial(second) * earlier.kpa <= earlier.partial(second) * later.kpa
   prove (earlier.partial(first) + earlier.partial(second)) * later.kpa
     <= ppm * earlier.kpa * later.kpa
-  prove (later.partial(first) + later.partial(second)) * earlier.kpa
-    <= ppm * later.kpa * earlier.kpa
 }

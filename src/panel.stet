@@ -181,13 +181,7 @@ pub proof fn closed_lines_keep_scarce(
   claim is_scarce(panel.after(move).blend, first, second, ppm)
 
   next = panel.after(move)
-  if gases.any(line => is_sweeping(next, line)) {
-    prove next.blend.partial(first) == 0 and next.blend.partial(second) == 0
-  } else if next.manifold > panel.manifold {
-    prove next.blend.partial(first) == panel.blend.partial(first)
-    prove next.blend.partial(second) == panel.blend.partial(second)
-    prove ppm * panel.blend.kpa <= ppm * next.blend.kpa
-  } else if next.manifold < panel.manifold {
+  if next.manifold < panel.manifold and not gases.any(line => is_sweeping(next, line)) {
     blend.a_fall_keeps_scarce(next.blend, panel.blend, first, second, ppm)
   }
 }
