@@ -59,8 +59,23 @@ fn start_largest_recipe(port: net.Port) {
 
   var client = Client(port)
   client.ask("load big", "ok ready big")
+  client.ask("preview", "ok holds big step 1000/1000 (open oxygen): oxidizer oxygen and fuel")
   client.ask("start", "ok running big")
   client.expect_line("event held big step 1000/1000 (open oxygen): oxidizer oxygen and fuel")
+}
+
+// This one is as large, with conditions on the blend and a rise or a fall in every few steps.
+fn preview_largest_blend_recipe(port: net.Port) {
+  conditions = "when blend oxygen <= 0{" and blend oxygen <= 0".repeat(45)}"
+  moves = ["set argon 202", "open argon", "close argon", "open vent", "close vent"]
+  cycle = moves.map(move => "{move} {conditions}\n").join("")
+  io.save("rinse.recipe", cycle.repeat(200))
+
+  var client = Client(port)
+  client.ask("load rinse", "ok ready rinse")
+  absent = "manifold=101 oxygen=0 nitrous=0 methane=0 hydrogen=0"
+  client.ask("preview", "ok finishes rinse {absent} nitrogen=0 argon=1000000")
+  client.ask("blend", "ok {absent} nitrogen=1000000 argon=0")
 }
 
 fn resume_after_correction(port: net.Port) {
@@ -90,6 +105,7 @@ fn main() {
   port = settings.port("PORT") else panic("PORT isn't set")
   first = start_controller(port)
   serves_a_newcomer_when_full(port)
+  preview_largest_blend_recipe(port)
   start_largest_recipe(port)
   _ = exec.stop(first, :kill, 10s)
 
