@@ -1,8 +1,8 @@
 # Notes
 
 ## Open questions
-- **Should `open` be refused for a line that's already open?** The blend interlock refuses it, since
-  it applies even if no gas would flow. This can only come up in a state from an older journal.
+- **Should a restart reopen an oxidizer on top of fuel?** An older journal's valves come back as they
+  were, as the ticket for the blend asks, so it may. Nothing warns of it, though `blend` shows it.
 
 ## Rules that must always hold
 1. An oxidizer line and a fuel line are never open to the manifold together.
@@ -28,9 +28,10 @@
 ## Other rules that a technician would notice
 - A new panel has every valve closed, every regulator at 0 and 101 kPa of nitrogen in the manifold.
 - Each share is rounded by itself, so the six may not add up to exactly 1000000.
-- An open line's regulator can be lowered, or set to what it already is, whatever the blend.
-- A restart doesn't apply the blend interlock to the moves that it replays. An older journal can
-  so bring back an open oxidizer line on top of fuel. It's the next move that's checked.
+- An open line's regulator can be lowered, or set to what it already is, whatever the blend. But
+  `open` gets the blend interlock even if the line is already open.
+- Once a recipe with a `blend` condition has been loaded, a controller from before the blend refuses
+  the journal as damaged. That includes the sample methane-in-air.
 - `preview` says that a recipe holds at step 1 where `start` would be refused by that step's
   interlock. It never carries the status's warning about a failing disk.
 - A restart puts the panel back as it was, open valves included. A shutdown closes none.

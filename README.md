@@ -1,8 +1,9 @@
 # Gas Handling Journal
 
-A TCP controller for a simulated gas-blending panel. It syncs every valve move to a journal before
-making it. After a crash it rebuilds the panel from that journal, reports the interrupted recipe,
-and resumes it only when a technician asks and the next step's interlock holds.
+A TCP controller for a simulated gas-blending panel. It knows what's in the manifold, and syncs every
+valve move to a journal before making it. After a crash it rebuilds the panel from that journal,
+reports the interrupted recipe, and resumes it only when a technician asks and the next step's
+interlock holds.
 
     stet build
     tmp/main --listen 127.0.0.1:7000
@@ -118,10 +119,16 @@ if it's underway, and else from the top. It gives the final blend, or the first 
 ## What's proved
 The panel:
 - The predicted pressure is exactly what the rules under "The panel" give, neither higher nor lower.
-- The step check approves a move exactly when it leaves no oxidizer open with a fuel, and the
-  predicted pressure within the limit. No other move is sent to the panel.
+- The blend after a move, and each share, are exactly what the rules under "The blend" give. The
+  gases always add up to the manifold's pressure.
+- The step check approves a move exactly when it leaves no oxidizer open with a fuel, keeps the
+  predicted pressure within the limit, and passes the blend interlock. No other move is sent to the
+  panel.
+- From a new panel, no approved moves lead to over 4% fuel together with over 1% oxidizer, give or
+  take 1 ppm for rounding. An older journal may bring back such a blend.
 - The step check never refuses to close a valve, or to open the vent or the vacuum. When it does
-  refuse a move, the gases or the pressure that it names are really at fault.
+  refuse a move, the gases, the pressure or the share that it names are really at fault. It names
+  the blend only if nothing else is wrong with the move.
 
 The journal:
 - A move is sent to the panel only after the journal has reported its record synced. If the write
@@ -135,11 +142,12 @@ The journal:
 
 A restart:
 - Each record that the log reads back is replayed, and the replay accepts each one that the
-  controller may have written. If it refuses one, or there are fewer than journal.count says, the
-  controller doesn't start or touch the panel.
-- The valves, the regulators, the manifold's pressure, the recipe and its progress are then just as
-  those records, in order, would leave them. The panel is put in that state, which passes the same
-  two safety rules.
+  controller may have written. For the sake of older journals it waives the blend interlock, and
+  nothing else. If it refuses a record, or there are fewer than journal.count says, the controller
+  doesn't start or touch the panel.
+- The valves, the regulators, the manifold's pressure and blend, the recipe and its progress are
+  then just as those records, in order, would leave them. The panel is put in that state, which has
+  no oxidizer open with a fuel, and is within the pressure limit.
 - A recipe that was underway is `interrupted`. Only `start` or `resume` ever sets a recipe running,
   and one that isn't running takes no step.
 
@@ -148,6 +156,9 @@ A recipe:
   unfinished step's interlock holds. Steps are journaled in order, with none skipped or repeated.
 - When the controller looks for work, a running recipe's next step is written exactly if it's due.
   If that write fails, the recipe is `stalled`.
+- If it's run undisturbed and ends, it ends as `preview` worked out: finished with that very panel,
+  or held at that step for that reason. `blend` and `preview` leave the controller as it was, and
+  write nothing.
 
 The proofs begin at a command or a recipe that has been read, and end at the calls to the panel and
 to the log, which is Stet's `server/wal`. They take the log's word for what's synced, what's gone
@@ -162,13 +173,17 @@ and what it reads back.
 - The reading of commands, recipes and journal.count, and the wording of replies, including which
   failures are called `journal-unsure` and when the status warns of a restart. Replies about the
   panel are compared with a plain model.
+- That the records of an older controller are read as it meant them. The tests keep two of its
+  journals.
+- That methane-in-air can finish only with the blend that it promises.
 - When each step falls due, that the event loop looks for work on time, and the handling of
   connections.
 
-Nothing checks the rules for the pressure against a real manifold. The simulated panel follows the
-same ones, so it can't contradict a prediction.
+Nothing checks the rules for the pressure and the blend against a real manifold. The simulated panel
+follows the same ones, so it can't contradict a prediction.
 
 ## What's checked as it runs
-A record is checked as it's read back, by its checksum and by the same rules as when it was written.
+A record is checked as it's read back, by its checksum and by the same rules as when it was written,
+but for the blend interlock.
 Before each step, the controller checks again that a recipe is underway and that the step's
 interlock holds. A failure there would be a bug, and would end the program.
