@@ -1,7 +1,6 @@
 // What's in the manifold: each gas's partial pressure, and how it changes as gas goes in or out.
 must not panic
 
-import arrays
 import ./panel { Kpa, Line, max_setpoint }
 
 // A gas is known by its line. Ties go to the first in this order.
@@ -87,9 +86,9 @@ pub fn Blend.lowered_to(self, kpa: Kpa) -> Blend {
   proved require kpa < @kpa
   claim result.kpa == kpa and is_in_proportion(result, self)
 
-  var partials = arrays.map(@partials, partial => Partial(partial * kpa / @kpa))
-  var most_plentiful = 0
+  var partials = @partials, most_plentiful = 0
   for i in 0..gases.size {
+    partials[i] = @partials[i] * kpa / @kpa
     if @partials[i] > @partials[most_plentiful] { most_plentiful = i }
   }
 
