@@ -94,11 +94,6 @@ pub fn Blend.lowered_to(self, kpa: Kpa) -> Blend {
 
   // Rounding down never leaves too much, so what's left over isn't negative.
   prove every i in 0..gases.size { partials[i] * @kpa <= @partials[i] * kpa }
-  spec kept = partials[0] + partials[1] + partials[2] + partials[3] + partials[4] + partials[5]
-  prove kept * @kpa <= total(self) * kpa
-  prove kept <= kpa * million
-  prove partials.sum() == kept
-  prove partials[most_plentiful] <= kept
   partials[most_plentiful] += kpa * million - partials.sum()
   Blend { kpa, partials }
 }

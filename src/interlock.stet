@@ -159,6 +159,8 @@ pub proof fn approved_moves_keep_it_starved(before: Panel, move: Move) {
   claim is_starved(Panel())
   claim if is_starved(before) and is_approved(before, move) { is_starved(before.after(move)) }
 
+  // A line opens only while the other kind of gas is scarce. That kind's lines are then kept
+  // closed, so it stays scarce.
   next = before.after(move)
   prove if fuel_ppm(before) <= 40_000 { has_little_fuel(before) }
   prove if oxidizer_ppm(before) <= 10_000 { has_little_oxidizer(before) }
