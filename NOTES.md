@@ -1,8 +1,9 @@
 # Notes
 
 ## Open questions
-- **Should a restart reopen an oxidizer on top of fuel?** An older journal's valves come back as they
-  were, as the ticket for the blend asks, so it may. Nothing warns of it, though `blend` shows it.
+- **Should a restart reopen an oxidizer on top of fuel?** An older journal's valves come back as
+  they were, as the ticket for the blend asks, so it may. Nothing warns of it, though `blend` shows
+  it.
 
 ## Rules that must always hold
 1. An oxidizer line and a fuel line are never open to the manifold together.
@@ -31,7 +32,7 @@
 - An open line's regulator can be lowered, or set to what it already is, whatever the blend. But
   `open` gets the blend interlock even if the line is already open.
 - Once a recipe with a `blend` condition has been loaded, a controller from before the blend refuses
-  the journal as damaged. That includes the sample methane-in-air.
+  the journal, and exits with 4. That includes the sample methane-in-air.
 - `preview` says that a recipe holds at step 1 where `start` would be refused by that step's
   interlock. It never carries the status's warning about a failing disk.
 - A restart puts the panel back as it was, open valves included. A shutdown closes none.
@@ -48,8 +49,9 @@
   journal.count accepts the loss, and the panel is then put as the remaining records left it.
 - A record is counted before its reply is sent. If the count can't be saved, that's only logged. A
   last record that's damaged and wasn't counted is saved in journal.torn, and the start goes on.
-- The journal is never trimmed. A million moves take 30 MB, and replay in under a second. Each `load`
-  adds its whole recipe, which can be 0.7 MB, and a start needs room for a copy of the journal.
+- The journal is never trimmed. A million moves take 30 MB, and replay in under a second. Each
+  `load` adds its whole recipe, which can be 0.7 MB, and a start needs room for a copy of the
+  journal.
 - `pause` and `resume` work while the disk is failing. An `abort` that can't be journaled pauses.
 - A recipe allows half a second before each move. A wait that's cut short starts over in full.
 - A hand correction doesn't resume a recipe. Only `resume` does, and it checks just the next step.

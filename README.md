@@ -1,9 +1,9 @@
 # Gas Handling Journal
 
-A TCP controller for a simulated gas-blending panel. It knows what's in the manifold, and syncs every
-valve move to a journal before making it. After a crash it rebuilds the panel from that journal,
-reports the interrupted recipe, and resumes it only when a technician asks and the next step's
-interlock holds.
+A TCP controller for a simulated gas-blending panel. It knows what's in the manifold, and syncs
+every valve move to a journal before making it. After a crash it rebuilds the panel from that
+journal, reports the interrupted recipe, and resumes it only when a technician asks and the next
+step's interlock holds.
 
     stet build
     tmp/main --listen 127.0.0.1:7000
@@ -67,9 +67,9 @@ manifold every share is 0.
     ok manifold=101 oxygen=0 nitrous=0 methane=0 hydrogen=0 nitrogen=1000000 argon=0
 
 An oxidizer line can't be opened, or turned up while it's open, if the two fuels' shares add up to
-over 40000 ppm before the move. Nor can a fuel line, if the two oxidizers' add up to over 10000. That
-goes for hand moves and recipes alike, even if no gas would flow or the move would sweep. Dilute the
-blend with an inert gas, sweep it out with one, or pump it out.
+over 40000 ppm before the move. Nor can a fuel line, if the two oxidizers' add up to over 10000.
+That goes for hand moves and recipes alike, even if no gas would flow or the move would sweep.
+Dilute the blend with an inert gas, sweep it out with one, or pump it out.
 
 ## Commands
 A command is one line, and gets one line back: `ok …`, or `error CODE` and a reason.
@@ -111,7 +111,8 @@ A condition is `VALVE open`, `VALVE closed`, `GAUGE <= KPA`, `GAUGE >= KPA`, `bl
 gas's share with a number from 0 to 1000000.
 
 `preview` works through the loaded recipe on the panel as it stands, from the first unfinished step
-if it's underway, and else from the top. It gives the final blend, or the first step that would hold:
+if it's underway, and else from the top. It gives the final blend, or the first step that would
+hold:
 
     ok finishes purge manifold=101 oxygen=0 nitrous=0 methane=0 hydrogen=0 nitrogen=1000000 argon=0
     ok holds rich step 4/4 (open oxygen): oxygen would meet 495000 ppm of fuel, over its limit of 40000
