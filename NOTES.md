@@ -1,9 +1,7 @@
 # Notes
 
 ## Open questions
-- **Should a restart reopen an oxidizer on top of fuel?** An older journal's valves come back as
-  they were, as the ticket for the blend asks, so it may. Nothing warns of it, though `blend` shows
-  it.
+None.
 
 ## Rules that must always hold
 1. An oxidizer line and a fuel line are never open to the manifold together.
@@ -25,6 +23,8 @@
 11. The gases add up to the manifold's pressure.
 12. A recipe that's run undisturbed ends as `preview` said.
 13. A journal from before the blend interlock still opens, even with moves that it would now refuse.
+14. By the time `abort` answers `ok`, no supply line is open.
+15. `abort` never opens a valve, and never moves the vent, the vacuum or a regulator.
 
 ## Other rules that a technician would notice
 - A new panel has every valve closed, every regulator at 0 and 101 kPa of nitrogen in the manifold.
@@ -36,6 +36,10 @@
 - `preview` says that a recipe holds at step 1 where `start` would be refused by that step's
   interlock. It never carries the status's warning about a failing disk.
 - A restart puts the panel back as it was, open valves included. A shutdown closes none.
+- An older journal may bring back an oxidizer that's open on top of fuel. Nothing warns of it.
+- An `abort` that an older controller journaled closed nothing, and closes nothing at a restart.
+- Once this controller has journaled an `abort`, one from before `abort` shut the gas off refuses
+  the journal, and exits with 4.
 - A regulator's setting is a move like any other: it's checked, journaled and rebuilt.
 - A move that was journaled just before a crash is made at the restart, even if it got no reply.
 - A connection that's reset loses the commands that hadn't been run, and a last line with no ending
@@ -52,7 +56,10 @@
 - The journal is never trimmed. A million moves take 30 MB, and replay in under a second. Each
   `load` adds its whole recipe, which can be 0.7 MB, and a start needs room for a copy of the
   journal.
-- `pause` and `resume` work while the disk is failing. An `abort` that can't be journaled pauses.
+- `pause` and `resume` work while the disk is failing. An `abort` that can't be journaled pauses,
+  and leaves the gas on.
+- An `abort` and its closes are one record. After a crash or a disk error, either all of it has been
+  done or none of it.
 - A recipe allows half a second before each move. A wait that's cut short starts over in full.
 - A hand correction doesn't resume a recipe. Only `resume` does, and it checks just the next step.
 - `start` is refused if the first step's interlock fails. `load` and `start` are refused while a
