@@ -241,6 +241,28 @@ test "an old journal whose recipe put oxygen on hydrogen opens, at the same step
   })
 }
 
+// This one is from before `abort` shut the gas off. A recipe opened the vent and 300 kPa of
+// hydrogen, and was aborted. After `close vent` and `set hydrogen 500`, another was started and
+// aborted. Its one step is `wait 600 when hydrogen open`.
+const old_aborts = """
+  CjIxODQyMTM0OTYgMSAKCjgyMzk5MTIwOCAxNSDB7r+C3zABnURmbG93pQJXUJvqYMFfGMIkwcAQpBksAWDBXxjBlxfAScdg
+  wV8YwZcXwBCkYMGOxRlYAmDBXxjB6BzAEKQKCjQxMzk5MTg2NzYgOTkgwPRhCgoxMTA3ODQwNTIyIDExOCDCS90AwV8YwiTB
+  wBCkGSwBCgoxODUyNjg0NDUxIDE1MSDCS90BwV8YwZcXwEnHCgozMDc2ODMzMzYzIDE4MSDCS90CwV8YwZcXwBCkCgoxOTU1
+  NDAxMTIxIDIxMSDA0m8KCjIyNTMyNjU2MzAgMjMxIMF51sHoHMBJxwoKNDI2ODY5OTg1NSAyNTcgwXnWwiTBwBCkGfQBCgo5
+  MTkwMTE2MTUgMjg2IMHuv4LfMAGdRHNvYWuhAldQm+phwZcXwBCkwY7FGVgCCgoyNzc1MjExNDI1IDMzNCDA9GEKCjE5ODI4
+  NDI2MjYgMzU0IMDSbwoKMjQyNTgzNjg4OSA9Mzc0Cg==
+  """
+
+test "an old journal's aborts close nothing, so what followed them is replayed as it happened" {
+  with_server(() => {
+    start_from_old_journal(old_aborts, 11)
+    expect ask("status") == "ok ready soak"
+    expect open_valves() == ["hydrogen"]
+    expect ask("blend")
+      == "ok manifold=500 oxygen=0 nitrous=0 methane=0 hydrogen=1000000 nitrogen=0 argon=0"
+  })
+}
+
 test "a move that can't be journaled isn't made" {
   with_server(() => {
     set_disk_fault(each(:full, :error))
