@@ -82,7 +82,7 @@ A command is one line, and gets one line back: `ok …`, or `error CODE` and a r
 | `load NAME` | Loads NAME.recipe |
 | `preview` | Says how the loaded recipe would end, and changes nothing |
 | `start`, `pause`, `resume` | Starts the recipe from the top, stops it, or picks up at its first unfinished step |
-| `abort` | Gives up the recipe, and leaves the valves as they are |
+| `abort` | Gives up a recipe that's running or waiting, and closes every supply line |
 | `status` | Says `empty`, `ready`, `running` or `finished`, or why the recipe is waiting for `resume` |
 
 A recipe waits when it's `paused`, `held` by an interlock, `stalled` because the journal couldn't be
@@ -90,6 +90,10 @@ written, or `interrupted` by a restart. An `event` line with the status goes to 
 running recipe stops or finishes, and to anyone who connects while one is waiting. While a failing
 disk still holds the record of a step or a command that failed, the status ends with
 `; a restart before the disk recovers may carry out what failed`.
+
+`abort` closes the lines in order, whoever opened them, so the pressure and the blend end as if each
+had been closed by hand. The vent, the vacuum and the regulators stay as they are. An `abort` that
+gives an error has closed nothing.
 
 The codes are `interlock`, `syntax`, `recipe`, `no-recipe`, `underway`, `not-underway`, `journal`
 and `journal-unsure`. After `unknown-command` or `too-long`, the connection is closed. A script has

@@ -131,16 +131,16 @@ pub fn Controller.resume(edit self) {
   }
 }
 
-// Gives up the recipe, and leaves the valves as they are. If that can't be journaled, the recipe
-// still stops.
+// Gives up the recipe, and closes every supply line. If that can't be journaled, nothing moves, but
+// the recipe still stops.
 pub fn Controller.abort(edit self) {
   claim not @is_running()
   claim wal.BlockingLog.append called == (old @mode is not :idle)
-  claim succeeds == was_journaled(:abort, old @journal.state, @journal.state)
+  claim succeeds == was_journaled(:abort_and_shut_off, old @journal.state, @journal.state)
   claim fails == was_left_alone(old @journal.state, @journal.state)
 
   @pause()
-  @journal.commit(:abort)
+  @journal.commit(:abort_and_shut_off)
   @mode = :idle
 }
 

@@ -86,10 +86,10 @@ fn lost_records(records: Size, counted: Size) -> error.Error {
 }
 
 spec fn is_record_of(record: [u8], move: Move) -> Bool {
-  any entry: Entry { bytes.spells(record, entry) and entry.move() == move }
+  any entry: Entry { bytes.spells(record, entry) and entry.moves().has(move) }
 }
 
-// Checks an entry, syncs it to the journal, and only then carries out its move.
+// Checks an entry, syncs it to the journal, and only then carries out its moves.
 pub fn Journal.commit(edit self, entry: Entry) {
   // **Write ahead.** A move is carried out only once its own record has been synced.
   claim before Hardware.carry_out(move) {
@@ -97,7 +97,7 @@ pub fn Journal.commit(edit self, entry: Entry) {
   }
 
   claim before Hardware.carry_out(move) {
-    state.move_in(entry) == move and is_approved(old @state.panel, move)
+    state.moves_in(entry).has(move) and is_approved(old @state.panel, move)
   }
 
   // Only an entry that a replay will accept is written, and only once.
@@ -123,7 +123,7 @@ pub fn Journal.commit(edit self, entry: Entry) {
   claim succeeds == wal.BlockingLog.append returned _
   claim if succeeds {
     @state.entries == old @state.entries + [entry]
-      and Hardware.carry_out.calls.size == if state.move_in(entry) is none { 0 } else { 1 }
+      and Hardware.carry_out.calls.map(call => call.args.move) == state.moves_in(entry)
   }
 
   claim if fails {
@@ -143,7 +143,7 @@ pub fn Journal.commit(edit self, entry: Entry) {
   }
 
   @state.apply(entry)
-  if entry.move() is some(move) { Hardware.carry_out(move) }
+  for move in entry.moves() { Hardware.carry_out(move) }
   @records += 1
   record_count.save(@folder, @records)
 }

@@ -72,7 +72,7 @@ spec fn is_outcome_of(command: Command, earlier: [Entry], later: [Entry]) -> Boo
       asked == name and later == earlier + [:load(recipe)]
     }
     :start => later == earlier + [:start]
-    :abort => later == earlier + [:abort]
+    :abort => later == earlier + [:abort_and_shut_off]
     :valves | :pressures | :blend | :status | :preview | :pause | :resume => later == earlier
   }
 }

@@ -123,7 +123,7 @@ fn journaled_moves() -> List<Move> {
   var moves = List<Move>()
   wal.read("data", "journal", record => {
     entry = bytes.try_decode<Entry>(record) else return false
-    if entry.move() is some(move) { moves.push(move) }
+    moves += entry.moves()
     true
   }) catch e {
     expect e.cause is :missing  // A crash can come before the journal has been created.

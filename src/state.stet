@@ -1,6 +1,7 @@
 // What the journal records, and the state that its entries build. The running controller and the
 // replay after a crash both go through `State.apply`, so they can't come to disagree.
 import bytes { Bytes }
+import ./blend { gases }
 import ./interlock { Hazard, is_approved, is_safe }
 import ./panel { Move, Panel, Valve }
 import ./recipe {
@@ -13,14 +14,17 @@ pub type Entry =
   | load(Recipe)  // The whole recipe is kept, so editing its file can't change a run.
   | start
   | step(index: Size, action: Action)  // A move and the progress that it makes are saved as one.
-  | abort
+  | abort                              // Only older controllers wrote this, and it closed nothing.
+  | abort_and_shut_off                 // The closes and the end of the run are saved as one.
 
 pub Entry is Bytes
 
-pub fn Entry.move(self) -> Move? {
+// Returns the moves that an entry makes, in order. Closing a line that's closed changes nothing.
+pub fn Entry.moves(self) -> List<Move> {
   match self {
-    :by_hand(move) | :step(_, :move(move)) => move
-    :load(_) | :start | :step(_, :wait(_)) | :abort => none
+    :by_hand(move) | :step(_, :move(move)) => [move]
+    :abort_and_shut_off => gases.map(line => Move.close(line))
+    :load(_) | :start | :step(_, :wait(_)) | :abort => []
   }
 }
 
@@ -65,32 +69,44 @@ pub type State {
   claim @job?.recipe == last_loaded(@entries)
   claim if @job is some(job) { is_stage_after(@entries, job) }
 
-// This is kept apart from `Entry.move`, so that one slip can't change both.
-pub spec fn move_in(entry: Entry) -> Move? {
+// This is kept apart from `Entry.moves`, so that one slip can't change both.
+pub spec fn moves_in(entry: Entry) -> [Move] {
   match entry {
-    :by_hand(move) | :step(_, :move(move)) => move
-    else => none
+    :by_hand(move) | :step(_, :move(move)) => [move]
+    :abort_and_shut_off => [
+      :close(:oxygen),
+      :close(:nitrous),
+      :close(:methane),
+      :close(:hydrogen),
+      :close(:nitrogen),
+      :close(:argon),
+    ]
+    else => []
   }
 }
 
 spec fn is_left_open(entries: [Entry], valve: Valve) -> Bool {
   last = entries.last() else return false
-  if move_in(last) == :open(valve) { return true }
-  if move_in(last) == :close(valve) { return false }
+  if moves_in(last).has(:open(valve)) { return true }
+  if moves_in(last).has(:close(valve)) { return false }
   is_left_open(entries[..entries.size - 1], valve)
 }
 
 spec fn last_setting(entries: [Entry], valve: Valve) -> Int {
   last = entries.last() else return 0
-  if move_in(last) is some(:set(line, kpa)) and line == valve { return kpa }
+  if moves_in(last) is [:set(line, kpa)] and line == valve { return kpa }
   last_setting(entries[..entries.size - 1], valve)
 }
 
 // A new panel, once the entries' moves have been made on it in order.
 spec fn panel_after(entries: [Entry]) -> Panel {
   last = entries.last() else return Panel()
-  earlier = panel_after(entries[..entries.size - 1])
-  if move_in(last) is some(move) { earlier.after(move) } else { earlier }
+  after_moves(panel_after(entries[..entries.size - 1]), moves_in(last))
+}
+
+spec fn after_moves(panel: Panel, moves: [Move]) -> Panel {
+  last = moves.last() else return panel
+  after_moves(panel, moves[..moves.size - 1]).after(last)
 }
 
 spec fn last_loaded(entries: [Entry]) -> Recipe? {
@@ -102,7 +118,7 @@ spec fn is_stage_after(entries: [Entry], job: Job) -> Bool {
   last = entries.last() else return false
   match last {
     :by_hand(_) => is_stage_after(entries[..entries.size - 1], job)
-    :load(_) | :abort => job.stage is :ready
+    :load(_) | :abort | :abort_and_shut_off => job.stage is :ready
     :start => job.stage is :underway(0)
     :step(index, _) => match job.stage {
       :ready => false
@@ -187,7 +203,7 @@ pub fn State.refusal(self, entry: Entry) -> Refusal? {
   // A recipe that's underway is never replaced, or started over. It can always be aborted.
   claim if entry is :load(_) { (result is none) == (@next_index() is none) }
   claim if entry is :start { (result is none) == can_start(self) }
-  claim if entry is :abort { (result is none) == (@next_index() is not none) }
+  claim if entry is :abort | :abort_and_shut_off { (result is none) == (@next_index() is not none) }
 
   is_underway = @next_index() is not none
   match entry {
@@ -198,7 +214,7 @@ pub fn State.refusal(self, entry: Entry) -> Refusal? {
       is_next = @next_index() == index and @next_step()?.action == action
       if is_next { @step_refusal(index) } else { :out_of_turn }
     }
-    :abort => if is_underway { none } else { :not_underway }
+    :abort | :abort_and_shut_off => if is_underway { none } else { :not_underway }
   }
 }
 
@@ -217,7 +233,7 @@ pub fn State.can_replay(self, entry: Entry) -> Bool {
       and @next_step() is some(step)
       and step.action == action
       and older_interlock_holds(step, @panel)
-    :load(_) | :abort => @refusal(entry) is none
+    :load(_) | :abort | :abort_and_shut_off => @refusal(entry) is none
   }
 
   reason = @refusal(entry) else return true
@@ -243,14 +259,14 @@ pub fn State.apply(edit self, entry: Entry) {
   claim if entry is :start { @next_index() == 0 }
 
   @entries = proof_only(@entries + [entry])
-  if entry.move() is some(move) { @panel = @panel.after(move) }
+  for move in entry.moves() { @panel = @panel.after(move) }
 
   match entry {
     :by_hand(_) => {}
     :load(recipe) => @job = Job { recipe, stage: :ready }
     :start => if edit @job is some(job) { job.go_to_step(0) }
     :step(index, _) => if edit @job is some(job) { job.go_to_step(index + 1) }
-    :abort => if edit @job is some(job) { job.stage = :ready }
+    :abort | :abort_and_shut_off => if edit @job is some(job) { job.stage = :ready }
   }
 }
 

@@ -47,9 +47,15 @@ test "a replay finds the first unfinished step" {
   expect loaded_then([:start, open_argon, close_argon, :start]).next_index() == 0
 }
 
-test "an abort leaves the valves as they are" {
+test "an older controller's abort leaves the valves as they are" {
   state = loaded_then([:start, open_argon, :abort])
   expect state.job?.stage == :ready and state.panel.is_open(:argon)
+}
+
+test "an abort shuts the gas off, and is replayed only while a recipe is underway" {
+  var state = loaded_then([:start, open_argon, :abort_and_shut_off])
+  expect state.job?.stage == :ready and not state.panel.is_open(:argon)
+  expect not state.replay(Entry.abort_and_shut_off.to_record())
 }
 
 test "a step can't be skipped, repeated or swapped for another" {
