@@ -779,6 +779,54 @@ test "finishing closes nothing, and nor does an abort with no recipe underway" {
   })
 }
 
+test "whenever the disk begins to fail, an abort is done whole or not at all, as its reply says" {
+  with_server(() => {
+    make_moves(["open nitrous", "open nitrogen", "open vent"])
+    run_recipe("idle", "wait 600")
+    working_changes = each(0..8)
+    main_host().edit_disk((edit disk) => {
+      disk.failing_changes = [working_changes] + List.filled(1000, 0)
+    })
+
+    reply = ask("abort")
+    is_done = reply == "ok ready idle"
+    left_on: List<Text> = ["nitrous", "nitrogen", "vent"]
+    expect is_done or reply.starts_with("error journal")
+    expect open_valves() == if is_done { ["vent"] } else { left_on }
+
+    kill()
+    mend_disk()
+    start([])
+    is_aborted = ask("status") == "ok ready idle"
+    expect is_aborted == is_done or reply == unsure
+    expect open_valves() == if is_aborted { ["vent"] } else { left_on }
+  })
+}
+
+test "whatever fails during an abort, the gas is off exactly if the recipe was given up" {
+  with_server(() => {
+    make_moves(["open nitrogen"])
+    run_recipe("flow", flow)
+    reply = simulate(() => ask("abort"))
+    restart_after(:power_loss)
+    is_aborted = ask("status") == "ok ready flow"
+    if reply.starts_with("ok") { expect is_aborted }
+    if reply.starts_with("error journal:") { expect not is_aborted }
+    expect open_valves() == if is_aborted { ["vent"] } else { ["hydrogen", "nitrogen", "vent"] }
+  })
+}
+
+test "of two technicians who abort at once, just one does, and both then find the gas off" {
+  with_server(() => {
+    run_recipe("flow", flow)
+    names = ["ann", "bo"]
+    heard = simulate(only: [], () => tasks.map(names, name => send(name, "abort\nvalves\n")))
+    expect heard.count(lines => lines.contains("ok ready flow")) == 1
+    expect heard.count(lines => lines.contains("error not-underway")) == 1
+    expect heard.all(lines => lines.contains(all_closed.replace("vent=closed", "vent=open")))
+  })
+}
+
 test "a recipe stalls when the journal can't be written, and can still be stopped" {
   with_server(() => {
     start_top_up_until_wait()
@@ -787,6 +835,7 @@ test "a recipe stalls when the journal can't be written, and can still be stoppe
     expect ask("resume").starts_with("ok running")
     expect ask("abort").starts_with("error journal")
     expect ask("status").starts_with("ok paused")
+    expect open_valves() == ["argon"]
 
     expect ask("resume").starts_with("ok running")
     wait(62s)
@@ -794,6 +843,18 @@ test "a recipe stalls when the journal can't be written, and can still be stoppe
     wait(5s)
     expect ask("status") == "ok stalled top-up step 3/4 (wait 60)"
     expect ask("resume").starts_with("ok running")
+  })
+}
+
+test "an abort shuts off a stalled recipe's gas, once the disk has recovered" {
+  with_server(() => {
+    start_top_up_until_wait()
+    set_disk_fault(:full)
+    wait(62s)
+    set_disk_fault(:ok)
+    expect ask("status") == "ok stalled top-up step 3/4 (wait 60)"
+    expect ask("abort") == "ok ready top-up"
+    expect open_valves() == []
   })
 }
 
@@ -1011,7 +1072,7 @@ table Setting | kpa: Int {
 
 type GasIndex = Int where 0 <= it < 6
 type ValveIndex = Int where 0 <= it < 8
-type Act = open(ValveIndex) | close(ValveIndex) | set(GasIndex, Setting) | restart(Stop)
+type Act = open(ValveIndex) | close(ValveIndex) | set(GasIndex, Setting) | restart(Stop) | abort
 type Acts = List<Act> where it.size <= 30
 
 // Makes a move on the model, without asking whether it's safe, and returns the command for it.
@@ -1029,7 +1090,13 @@ fn Model.make(edit self, act: Act) -> Text {
       @settings[gases[i]] = setting.kpa
       "set {gases[i]} {setting.kpa}"
     }
-    :restart(_) => panic("a restart isn't a move")
+    :restart(_) | :abort => panic("only a move is made")
+  }
+}
+
+fn Model.abort(edit self) {
+  for gas in gases {
+    if @open.swap_remove(gas) { @settle(gas) }
   }
 }
 
@@ -1039,6 +1106,10 @@ fn expect_agreement_with_model(acts: [Act]) {
     for act in acts {
       if act is :restart(stop) {
         restart_after(stop)
+      } else if act is :abort {
+        run_recipe("idle", "wait 600")
+        expect ask("abort") == "ok ready idle"
+        model.abort()
       } else {
         var next = copy model
         command = next.make(act)
@@ -1083,6 +1154,11 @@ test "through fills and ventings, the replies agree with a plain model" (fills: 
   expect_agreement_with_model(acts_for(fills) + [:open(6), :restart(:kill)])
 }
 
+test "whatever is open, an abort ends as closing each open line by hand would" (fills: Fills) {
+  left_open = acts_for(fills).filter(act => act is not :close(_))
+  expect_agreement_with_model(left_open + [:abort, :restart(:kill)])
+}
+
 test "whatever the recipe and the panel, an undisturbed run ends as its preview said" (
   by_hand: Fills,
   steps: Fills,
@@ -1121,5 +1197,7 @@ test "every line is read back as it was left, after a restart" {
     :open(6),
     :open(7),
     :restart(:shutdown),
+    :abort,
+    :restart(:kill),
   ])
 }

@@ -88,6 +88,24 @@ fn resume_after_correction(port: net.Port) {
   client.ask("valves", "ok oxygen=open nitrous=closed methane=closed")
 }
 
+// As many lines are open as can be, and the largest recipe is underway.
+fn abort_largest_recipe(port: net.Port) {
+  io.save("long.recipe", "wait 600 when vent closed{" and vent closed".repeat(63)}\n".repeat(1000))
+
+  var client = Client(port)
+  client.ask("load long", "ok ready long")
+  client.ask("start", "ok running long")
+  client.ask("pause", "ok paused long")
+  client.expect_line("event paused long")
+  for valve in ["oxygen", "nitrous", "nitrogen", "argon", "vent"] {
+    client.ask("open {valve}", "ok")
+  }
+
+  client.ask("abort", "ok ready long")
+  lines = "oxygen=closed nitrous=closed methane=closed hydrogen=closed nitrogen=closed argon=closed"
+  client.ask("valves", "ok {lines} vent=open vacuum=closed")
+}
+
 fn expect_refusal_to_start(port: net.Port, code: Int) {
   ended = tasks.limit_waits(30s, () => exec.wait_for_end(spawn_controller(port)))
   if ended != :exited(code) { panic("expected exit code {code}") }
@@ -111,6 +129,7 @@ fn main() {
 
   second = start_controller(port)
   resume_after_correction(port)
+  abort_largest_recipe(port)
   expect_refusal_to_start(net.Port.of(Int(port) + 1) else panic("PORT is too high"), 3)
 
   // A backlog of commands doesn't hold up another technician, or a shutdown.
