@@ -1,9 +1,10 @@
 // Runs the loaded recipe a step at a time, and decides when it has to stop.
 import bytes
 import server/wal
+import ./hardware { Hardware }
 import ./interlock { is_approved }
 import ./journal { Journal }
-import ./panel { Move }
+import ./panel { Line, Move }
 import ./recipe { Action, Ending, Recipe }
 import ./state { Entry, Refusal, State, can_start, can_take_next_step, preview_of }
 
@@ -138,6 +139,20 @@ pub fn Controller.abort(edit self) {
   claim wal.BlockingLog.append called == (old @mode is not :idle)
   claim succeeds == was_journaled(:abort_and_shut_off, old @journal.state, @journal.state)
   claim fails == was_left_alone(old @journal.state, @journal.state)
+
+  // **Gas off.** No supply line is left open.
+  spec earlier = old @journal.state.panel
+  claim if succeeds {
+    every line: Line { not @journal.state.panel.is_open(line) }
+  }
+
+  // Nothing is opened, and the outlets and the regulators are left alone.
+  claim before Hardware.carry_out(move) { move is :close(valve) and valve is not :vent | :vacuum }
+  claim @journal.state.panel.is_open(:vent) == earlier.is_open(:vent)
+  claim @journal.state.panel.is_open(:vacuum) == earlier.is_open(:vacuum)
+  claim every line: Line {
+    @journal.state.panel.setpoint(line) == earlier.setpoint(line)
+  }
 
   @pause()
   @journal.commit(:abort_and_shut_off)

@@ -21,6 +21,8 @@ pub Entry is Bytes
 
 // Returns the moves that an entry makes, in order. Closing a line that's closed changes nothing.
 pub fn Entry.moves(self) -> List<Move> {
+  claim result == moves_in(self)
+
   match self {
     :by_hand(move) | :step(_, :move(move)) => [move]
     :abort_and_shut_off => gases.map(line => Move.close(line))
@@ -258,8 +260,9 @@ pub fn State.apply(edit self, entry: Entry) {
   claim if entry is :by_hand(_) { @job == old @job }
   claim if entry is :start { @next_index() == 0 }
 
+  proof effect_of_moves(@panel, entry)
   @entries = proof_only(@entries + [entry])
-  for move in entry.moves() { @panel = @panel.after(move) }
+  make_moves(edit @panel, entry.moves())
 
   match entry {
     :by_hand(_) => {}
@@ -268,6 +271,48 @@ pub fn State.apply(edit self, entry: Entry) {
     :step(index, _) => if edit @job is some(job) { job.go_to_step(index + 1) }
     :abort | :abort_and_shut_off => if edit @job is some(job) { job.stage = :ready }
   }
+}
+
+fn make_moves(edit panel: Panel, moves: [Move]) {
+  claim identical(panel, after_moves(old panel, moves))
+
+  for i, move in moves {
+    invariant identical(panel, after_moves(old panel, moves[..i]))
+
+    panel = panel.after(move)
+  }
+}
+
+// What an entry's moves come to.
+proof fn effect_of_moves(before: Panel, entry: Entry) {
+  spec after = after_moves(before, moves_in(entry))
+  claim match entry {
+    :by_hand(move) | :step(_, :move(move)) => identical(after, before.after(move))
+    :abort_and_shut_off => is_shut_off(before, after)
+    else => identical(after, before)
+  }
+
+  if entry is :abort_and_shut_off { closes_only_close(before, moves_in(entry)) }
+}
+
+spec fn is_shut_off(before: Panel, after: Panel) -> Bool {
+  after.manifold <= before.manifold and every valve: Valve {
+    after.is_open(valve) == (valve is :vent | :vacuum and before.is_open(valve))
+      and after.setpoint(valve) == before.setpoint(valve)
+  }
+}
+
+proof fn closes_only_close(before: Panel, moves: [Move]) {
+  require every move in moves { move is :close(_) }
+
+  spec after = after_moves(before, moves)
+  claim after.manifold <= before.manifold
+  claim every valve: Valve {
+    after.is_open(valve) == (before.is_open(valve) and not moves.has(:close(valve)))
+      and after.setpoint(valve) == before.setpoint(valve)
+  }
+
+  if not moves.is_empty() { closes_only_close(before, moves[..moves.size - 1]) }
 }
 
 fn Job.go_to_step(edit self, index: Size) {
