@@ -47,6 +47,12 @@ pub type Panel {
     if @open[i] { @manifold >= @setpoints[i] }
   }
 
+  // The pressure and the blend have settled.
+  claim @manifold == settled_pressure(self, @manifold)
+  claim every line: Line {
+    if is_sweeping(self, line) { is_pure(@blend, line) }
+  }
+
 pub fn Panel.new() -> Panel {
   claim result.manifold == 101 and is_pure(result.blend, :nitrogen)
   claim every valve: Valve { not result.is_open(valve) and result.setpoint(valve) == 0 }
@@ -166,6 +172,12 @@ pub fn Panel.after(self, move: Move) -> Panel {
   }
 
   Panel { open, setpoints, manifold, blend: contents }
+}
+
+// An abort closes every line. This shows that that's the same as closing just the open ones.
+pub proof fn closing_again_changes_nothing(panel: Panel, valve: Valve) {
+  require not panel.is_open(valve)
+  claim identical(panel.after(:close(valve)), panel)
 }
 
 // Two gases that are scarce stay so while their lines are closed.
