@@ -162,6 +162,8 @@ pub proof fn approved_moves_keep_it_starved(before: Panel, move: Move) {
   // A line opens only while the other kind of gas is scarce. That kind's lines are then kept
   // closed, so it stays scarce.
   next = before.after(move)
+
+  // The shares that the interlock reads are within rounding of the partial pressures.
   prove if fuel_ppm(before) <= 40_000 { has_little_fuel(before) }
   prove if oxidizer_ppm(before) <= 10_000 { has_little_oxidizer(before) }
   if has_little_fuel(before) and not next.is_open(:methane) and not next.is_open(:hydrogen) {
@@ -169,6 +171,7 @@ pub proof fn approved_moves_keep_it_starved(before: Panel, move: Move) {
   }
 
   if has_little_oxidizer(before) and not next.is_open(:oxygen) and not next.is_open(:nitrous) {
+    // The same goes for the oxidizers.
     panel.closed_lines_keep_scarce(before, move, :oxygen, :nitrous, 10_001)
   }
 }
