@@ -164,6 +164,9 @@ A recipe:
 - If it's run undisturbed and ends, it ends as `preview` worked out: finished with that very panel,
   or held at that step for that reason. `blend` and `preview` leave the controller as it was, and
   write nothing.
+- An `abort` that succeeds has closed the six lines in order, and left none open. Closing one that
+  was already closed changes nothing. No `abort` opens a valve, or moves the vent, the vacuum or a
+  regulator, and one that fails leaves the panel as it was.
 
 The proofs begin at a command or a recipe that has been read, and end at the calls to the panel and
 to the log, which is Stet's `server/wal`. They take the log's word for what's synced, what's gone
@@ -178,8 +181,8 @@ and what it reads back.
 - The reading of commands, recipes and journal.count, and the wording of replies, including which
   failures are called `journal-unsure` and when the status warns of a restart. Replies about the
   panel are compared with a plain model.
-- That the records of an older controller are read as it meant them. The tests keep two of its
-  journals.
+- That the records of an older controller are read as it meant them. The tests keep three such
+  journals, one of them with aborts that closed nothing.
 - That methane-in-air can finish only with the blend that it promises.
 - When each step falls due, that the event loop looks for work on time, and the handling of
   connections.
