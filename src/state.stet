@@ -262,7 +262,13 @@ pub fn State.apply(edit self, entry: Entry) {
 
   proof effect_of_moves(@panel, entry)
   @entries = proof_only(@entries + [entry])
-  make_moves(edit @panel, entry.moves())
+
+  // Most of a replay is single moves, so it doesn't build a list for those.
+  if entry is :by_hand(move) | :step(_, :move(move)) {
+    @panel = @panel.after(move)
+  } else {
+    make_moves(edit @panel, entry.moves())
+  }
 
   match entry {
     :by_hand(_) => {}
