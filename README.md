@@ -126,9 +126,9 @@ The panel:
 - The predicted pressure is exactly what the rules under "The panel" give, neither higher nor lower.
 - The blend after a move, and each share, are exactly what the rules under "The blend" give. The
   gases always add up to the manifold's pressure.
-- The step check approves a move exactly when it leaves no oxidizer open with a fuel, keeps the
-  predicted pressure within the limit, and passes the blend interlock. No other move is sent to the
-  panel.
+- The step check approves a move, by hand or by a recipe, exactly when it leaves no oxidizer open
+  with a fuel, keeps the predicted pressure within the limit, and passes the blend interlock (the
+  limits of 4% and 1% under "The blend"). No other move is sent to the panel.
 - From a new panel, no approved moves lead to over 4% fuel together with over 1% oxidizer, give or
   take 1 ppm for rounding. An older journal may bring back such a blend.
 - The step check never refuses to close a valve, or to open the vent or the vacuum. When it does
@@ -136,20 +136,19 @@ The panel:
   the blend only if nothing else is wrong with the move.
 
 The journal:
-- A move is sent to the panel only after the journal has reported its record synced. If the write
-  fails, nothing moves.
-- Once a hand move, `load`, `start` or `abort` has been read, it's written to the journal exactly
-  when it's allowed, and as it was asked for. It succeeds exactly when that write does. No other
-  command adds an entry.
-- A failed write is marked as one that may remain exactly when the log can't say that it's gone.
-  Each time the controller looks for work, it asks the log to remove such a record, and while the
-  log needs that, it asks to look again within a second.
+- A move is sent to the panel only after its record has been synced. If the write fails, nothing
+  moves, not even a valve that was to close.
+- A hand move, `load`, `start` or `abort` is written to the journal exactly when it's allowed, and
+  as it was asked for. It's carried out exactly when that write succeeds. No other command adds a
+  record.
+- A failed write may leave its record on the disk, and a restart would then carry it out. The
+  controller knows when that may be so, and tries to remove the record. That it succeeds, and how
+  soon, is only tested.
 
 A restart:
-- Each record that the log reads back is replayed, and the replay accepts each one that the
-  controller may have written. For the sake of older journals it waives the blend interlock, and
-  nothing else. If it refuses a record, or there are fewer than journal.count says, the controller
-  doesn't start or touch the panel.
+- Every record that's read back is replayed, by the rules that it was written under. Only the blend
+  interlock is waived, for the sake of older journals. If a record breaks those rules, or there are
+  fewer records than the file journal.count says, the controller doesn't start or touch the panel.
 - The valves, the regulators, the manifold's pressure and blend, the recipe and its progress are
   then just as those records, in order, would leave them. The panel is put in that state, which has
   no oxidizer open with a fuel, and is within the pressure limit.
@@ -159,33 +158,35 @@ A restart:
 A recipe:
 - It never runs at a step whose interlock fails, and `resume` works exactly when the first
   unfinished step's interlock holds. Steps are journaled in order, with none skipped or repeated.
-- When the controller looks for work, a running recipe's next step is written exactly if it's due.
-  If that write fails, the recipe is `stalled`.
+- Whenever the controller checks on a running recipe, it takes the next step exactly if that's due.
+  If the step can't be journaled, the recipe is `stalled`.
 - If it's run undisturbed and ends, it ends as `preview` worked out: finished with that very panel,
   or held at that step for that reason. `blend` and `preview` leave the controller as it was, and
   write nothing.
 - An `abort` that succeeds has closed the six lines in order, and left none open. Closing one that
   was already closed changes nothing. No `abort` opens a valve, or moves the vent, the vacuum or a
-  regulator, and one that fails leaves the panel as it was.
+  regulator. One that fails leaves the panel as it was, so any gas that was on stays on.
 
-The proofs begin at a command or a recipe that has been read, and end at the calls to the panel and
-to the log, which is Stet's `server/wal`. They take the log's word for what's synced, what's gone
-and what it reads back.
+The proofs cover what the controller does with a command or a recipe once it has been read. They
+don't cover what it tells you: replies and events are only tested. The journal's files are kept by
+a log, Stet's `server/wal`, and the proofs take its word for what's synced, what's gone and what it
+reads back.
 
 ## What's only tested
 - That the log gives back every synced record, in order, after a kill, a power cut or a disk error,
   and that a failed write's record is gone within a second of the disk's recovery.
 - That a start loses no move when one of the journal's files is damaged, cut short or removed: it
   either has them all, or is refused. An older copy of the whole folder can't be told from the
-  current one.
-- The reading of commands, recipes and journal.count, and the wording of replies, including which
-  failures are called `journal-unsure` and when the status warns of a restart. Replies about the
-  panel are compared with a plain model.
+  current one, and a missing folder gives a new panel.
+- The reading of commands, recipes and journal.count.
+- Replies and events: whether they say `ok` or `error`, the readings, previews and reasons in them,
+  and the warnings that a restart may carry out what failed. Replies about the panel are compared
+  with a plain model.
 - That the records of an older controller are read as it meant them. The tests keep three such
   journals, one of them with aborts that closed nothing.
 - That methane-in-air can finish only with the blend that it promises.
-- When each step falls due, that the event loop looks for work on time, and the handling of
-  connections.
+- That a `wait` lasts as long as it says, and that steps are taken on time.
+- The handling of connections.
 
 Nothing checks the rules for the pressure and the blend against a real manifold. The simulated panel
 follows the same ones, so it can't contradict a prediction.
