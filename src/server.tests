@@ -231,6 +231,31 @@ test "whole lines are answered after a half close, but a line that was cut short
   expect Hardware.moves == [:open(:argon), :set(:argon, 500)]
 }
 
+test "a script that was killed doesn't turn the gas on after an abort" {
+  Disk.write_file("recipes/idle.recipe", "wait 600")
+  script = technician("script", [
+    test_peers.send(100, "set argon 1\n".repeat(1000) + "open hydrogen\n"),
+    Step { after_ms: 50, action: :reset },
+  ])
+  queries = say(20_000, "valves\npressures")
+  ann = technician("ann", [
+    say(0, "set hydrogen 300\nload idle\nstart"),
+    say(160, "abort"),
+    queries,
+  ])
+  heard = play(21s, [script, ann])
+  expect heard.count(line => line == "ann: ok ready idle") == 2  // for the load and the abort
+  expect heard.has("script: ok manifold=101")
+
+  Disk.restart(0)
+  for lines in [heard, play(21s, [technician("ann", [queries])])] {
+    expect lines.last_items(2) == [
+      "ann: ok {Valve.all.map(valve => "{valve.name}=closed").join(" ")}",
+      "ann: ok manifold=101 oxygen=0 nitrous=0 methane=0 hydrogen=300 nitrogen=0 argon=1",
+    ]
+  }
+}
+
 test "a technician who never reads is dropped, and the recipe goes on" {
   deaf = technician("ann", [
     Step { action: :limit_reads(0, 1000) },

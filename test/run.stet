@@ -106,6 +106,32 @@ fn abort_largest_recipe(port: net.Port) {
   client.ask("valves", "ok {lines} vent=open vacuum=closed")
 }
 
+// Only a real socket shows how the system reports a reset, which may come after a half close.
+fn drops_a_killed_script(port: net.Port, has_finished_sending: Bool) {
+  var technician = Client(port), script = Client(port)
+  script.socket.add("set nitrous 1\nset nitrous 2\n".repeat(500) + "open nitrous\n")
+  if has_finished_sending { Net.shutdown(script.socket) }
+  script.expect_line("ok")
+  net.reset(script.socket)
+
+  // Any command that was already being run is over by the time this is answered.
+  technician.ask("status", "ok")
+  records = io.read("saved/journal.count")
+  _ = tasks.sleep(500ms)
+  if io.read("saved/journal.count") != records { panic("a killed script's commands were run") }
+}
+
+fn answers_a_script_that_has_finished_sending(port: net.Port) {
+  var script = Client(port)
+  script.socket.add("set argon 1\n".repeat(4000) + "open argon\n")
+  Net.shutdown(script.socket)
+  for _ in 0..4001 { script.expect_line("ok manifold=101") }
+
+  var technician = Client(port)
+  lines = "oxygen=closed nitrous=closed methane=closed hydrogen=closed nitrogen=closed argon=open"
+  technician.ask("valves", "ok {lines}")
+}
+
 fn expect_refusal_to_start(port: net.Port, code: Int) {
   ended = tasks.limit_waits(30s, () => exec.wait_for_end(spawn_controller(port)))
   if ended != :exited(code) { panic("expected exit code {code}") }
@@ -130,6 +156,8 @@ fn main() {
   second = start_controller(port)
   resume_after_correction(port)
   abort_largest_recipe(port)
+  for has_finished_sending in [false, true] { drops_a_killed_script(port, has_finished_sending) }
+  answers_a_script_that_has_finished_sending(port)
   expect_refusal_to_start(net.Port.of(Int(port) + 1) else panic("PORT is too high"), 3)
 
   // A backlog of commands doesn't hold up another technician, or a shutdown.
