@@ -256,6 +256,66 @@ test "a script that was killed doesn't turn the gas on after an abort" {
   }
 }
 
+type BatchSize = Int where 0 <= it <= 30
+type Pause = Int where 0 <= it <= 60
+
+// A script sends its moves in batches, and may then finish sending, or be killed, or both.
+data Sender {
+  batches: List<(Pause, BatchSize)>,
+  is_slow_to_read: Bool,
+  finishes_after: Pause?,
+  is_reset_after: Pause?,
+} where batches.size <= 3
+
+// Its peer is named after the line that it sets, and is woken at the moment of its reset.
+fn Sender.client(self, line: Valve) -> Client {
+  var steps = List<Step>()
+  if @is_slow_to_read { steps.push(Step { action: :limit_reads(100, 50) }) }
+  for (pause, size) in @batches {
+    steps.push(test_peers.send(pause, "set {line.name} 1\n".repeat(size)))
+  }
+
+  if @finishes_after is some(pause) { steps.push(Step { after_ms: pause, action: :shutdown }) }
+  if @is_reset_after is some(pause) {
+    steps += [Step { after_ms: pause, action: :reset }, Step { action: :wake }]
+  }
+
+  technician(line.name, steps)
+}
+
+fn times_set(name: Str) -> Int {
+  Hardware.moves.count(move => move is :set(line, _) and line.name == name)
+}
+
+test "a reset connection has at most one more command run, and any other has them all answered" (
+  first: Sender,
+  second: Sender,
+) {
+  senders = [(Valve.argon, first), (Valve.nitrogen, second)]
+  var run_before_reset = Map<Text, Int>(), replies = Map<Text, Int>()
+  _ = with_peers(
+    10s,
+    [],
+    senders.map(((line, sender)) => sender.client(line)),
+    (event, received) => {
+      if event.kind is :timer { run_before_reset[event.peer] = times_set(event.peer) }
+      while test_peers.read_line(edit received) is not none { replies.increment(event.peer) }
+
+      []
+    },
+    () => run_controller() catch e { panic("the controller didn't start: {e}") },
+  )
+
+  for (line, sender) in senders {
+    if sender.is_reset_after is none {
+      sent = sender.batches.sum(((_, size)) => Int(size))
+      expect times_set(line.name) == sent and (replies.get(line.name) else 0) == sent
+    } else {
+      expect run_before_reset.get(line.name) is some(before) and times_set(line.name) <= before + 1
+    }
+  }
+}
+
 test "a technician who never reads is dropped, and the recipe goes on" {
   deaf = technician("ann", [
     Step { action: :limit_reads(0, 1000) },
