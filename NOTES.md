@@ -25,6 +25,7 @@ None.
 13. A journal from before the blend interlock still opens, even with moves that it would now refuse.
 14. By the time `abort` answers `ok`, no supply line is open.
 15. `abort` never opens a valve, and never moves the vent, the vacuum or a regulator.
+16. Once a connection has been reset, at most one more of its commands is run.
 
 ## Other rules that a technician would notice
 - A new panel has every valve closed, every regulator at 0 and 101 kPa of nitrogen in the manifold.
@@ -42,8 +43,7 @@ None.
   the journal, and exits with 4.
 - A regulator's setting is a move like any other: it's checked, journaled and rebuilt.
 - A move that was journaled just before a crash is made at the restart, even if it got no reply.
-- A connection that's reset loses the commands that hadn't been run, and a last line with no ending
-  is never run.
+- A last line with no ending is never run.
 - After `error journal-unsure` nothing has changed, but the record may be in the file until the disk
   recovers. A restart before then carries it out. The same may go for a step that has `stalled`.
 - No valve moves while the journal can't be written, not even to close.

@@ -96,8 +96,13 @@ had been closed by hand. The vent, the vacuum and the regulators stay as they ar
 gives an error has closed nothing.
 
 The codes are `interlock`, `syntax`, `recipe`, `no-recipe`, `underway`, `not-underway`, `journal`
-and `journal-unsure`. After `unknown-command` or `too-long`, the connection is closed. A script has
-to read each reply before it hangs up, or its last commands may never arrive.
+and `journal-unsure`. After `unknown-command` or `too-long`, the connection is closed.
+
+A connection that's reset, as when a script is killed, loses the commands that hadn't been run. At
+most one of them may still run before the controller learns of the reset. A client that has hung up
+resets its connection as soon as a reply or an event reaches it, so a script has to read each reply
+before it hangs up. One that only ends its sending side, and reads on, has every command run and
+answered.
 
 ## Recipes
 Each line is a move or `wait SECONDS`, and may end with conditions on the panel before that step.
@@ -186,7 +191,7 @@ reads back.
   journals, one of them with aborts that closed nothing.
 - That methane-in-air can finish only with the blend that it promises.
 - That a `wait` lasts as long as it says, and that steps are taken on time.
-- The handling of connections.
+- The handling of connections, including that at most one more command is run after a reset.
 
 Nothing checks the rules for the pressure and the blend against a real manifold. The simulated panel
 follows the same ones, so it can't contradict a prediction.

@@ -19,6 +19,7 @@ const limits = conns.Limits {
 type SessionId = Int
 
 type Session {
+  socket: net.ConnId,
   last_heard: MonotonicTime,
   lines: LineReader = LineReader.new_fail_fast(max_line_bytes),
   input: List<u8> = [],
@@ -90,8 +91,9 @@ fn Server.handle(edit self, take event: conns.Event<SessionId>) {
 fn Server.admit(edit self, take socket: net.Conn) {
   id = @next_id
   @next_id += 1
+  session = Session { socket: socket.id(), last_heard: Clock.monotonic() }
   if not @sockets.add(id, take socket) { return }
-  @sessions[id] = Session { last_heard: Clock.monotonic() }
+  @sessions[id] = session
   if @controller.is_waiting_for_technician() { @send(id, protocol.event(@controller)) }
 
   if @sessions.size + @closing.size > max_sessions and @least_needed() is some(other) {
@@ -104,7 +106,16 @@ fn Server.least_needed(self) -> SessionId? {
   @closing.first() else (try @sessions.map((id, session) => (session.last_heard, id)).min()).1
 }
 
+// `Conns` has no event for a reset until it has read what came before, which a backlog holds up. So
+// this asks the system, and also whether a reply has bounced, which may be the only sign of a reset
+// that follows the end of the input.
+fn Server.is_reset(edit self, id: SessionId) -> Bool {
+  session = @sessions.get(id) else return false
+  Net.peek(session.socket) is :broken or @sockets.send(id, "") is :closed
+}
+
 fn Server.answer_next_line(edit self, id: SessionId) {
+  if @is_reset(id) { return @disconnect(id) }
   edit session = @sessions.get(id) else return
 
   // A last line with no ending is never run, since it may be a command that was cut short.

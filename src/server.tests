@@ -389,8 +389,9 @@ table step_for(parting: Parting) -> Step {
 }
 
 // Connects 2 ms after the one before, and asks for the status at once and again when all have come.
+// The first has a head start, since the simulator's delays can swap two that are so close.
 fn member_of_crowd(number: Int) -> Client {
-  dial = Step { after_ms: 200 + 2 * number, action: :dial(port) }
+  dial = Step { after_ms: if number == 0 { 170 } else { 200 + 2 * number }, action: :dial(port) }
   Client { name: "{number}", steps: [dial, say(0, "valves"), say(600, "status")] }
 }
 
