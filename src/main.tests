@@ -458,6 +458,68 @@ test "a purge doesn't run with the vacuum open" {
   })
 }
 
+fn start_purge_until_wait() {
+  start_recipe("purge")
+  wait(2s)
+  expect ask("status").ends_with("(wait 10)")
+}
+
+// Resumes the recipe, and returns the status once it has had time to end.
+fn status_after_resume() -> Text {
+  expect ask("resume").starts_with("ok running")
+  wait(20s)
+  ask("status")
+}
+
+test "a purge doesn't finish on hydrogen that was let in during its wait" {
+  with_server(() => {
+    start_purge_until_wait()
+    restart_after(:kill)
+    make_moves(["set hydrogen 400", "open hydrogen"])
+    expect status_after_resume().starts_with("ok held purge ")
+
+    make_moves(["close hydrogen"])
+    expect status_after_resume()
+      == "ok held purge step 7/7 (wait 0): needs blend nitrogen >= 1000000, but it is 0"
+    expect open_valves() == []
+
+    make_moves(["open vent", "open nitrogen", "close nitrogen", "close vent"])
+    expect status_after_resume() == "ok finished purge"
+    expect ask("blend") == "ok {new_blend}"
+  })
+}
+
+test "a purge doesn't finish with the vacuum open" {
+  with_server(() => {
+    start_purge_until_wait()
+    make_moves(["open vacuum"])
+    expect status_after_resume()
+      == "ok held purge step 7/7 (wait 0): needs vacuum closed, but it is open"
+    expect open_valves() == ["vacuum"]
+  })
+}
+
+test "a purge flushes hydrogen out, unless its nitrogen has been turned off" {
+  with_server(() => {
+    make_moves(["set hydrogen 400", "open hydrogen", "close hydrogen"])
+    _ = ask("load purge")
+    expect ask("preview") == "ok finishes purge {new_blend}"
+
+    _ = ask("start")
+    wait(500ms)
+    if each(false, true) {
+      expect ask("pause").ends_with("(open vent)")
+      make_moves(["set nitrogen 0"])
+      expect status_after_resume()
+        == "ok held purge step 3/7 (open nitrogen): needs nitrogen >= 102, but it is 0"
+      make_moves(["set nitrogen 102"])
+    }
+
+    expect status_after_resume() == "ok finished purge"
+    expect ask("blend") == "ok {new_blend}"
+  })
+}
+
 test "a wait takes its whole time, and nothing replaces the recipe meanwhile" {
   with_server(() => {
     start_recipe("top-up")
