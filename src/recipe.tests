@@ -29,43 +29,19 @@ test "a condition on the blend is about one gas's share, and allows equality" {
 const purge: [u8] = embed "../recipes/purge.recipe"
 const methane_in_air: [u8] = embed "../recipes/methane-in-air.recipe"
 
-// Returns the panel as a recipe leaves it, or none if an interlock holds the recipe.
-fn finish(text: [u8], start: Panel) -> Panel? {
-  var panel = start
-  for step in syntax.parse_recipe("sample", text.utf8_lossy()).steps {
-    if step.obstacle(panel) is not none { return none }
-    if step.move() is some(move) { panel = panel.after(move) }
-  }
-
-  panel
-}
-
-test "whichever valves are open at its start, a sample is held or ends sealed at its pressure" {
-  for (text, pressure) in [(purge, 101), (methane_in_air, 1000)] {
-    for open_bits in 0..1 << Valve.all.size {
-      var start = Panel()
-      for i, valve in Valve.all {
-        if (open_bits >> i) & 1 == 1 { start = start.after(:open(valve)) }
-      }
-
-      if finish(text, start) is some(panel) {
-        expect Valve.all.filter(valve => panel.is_open(valve)) == []
-        expect panel.manifold == pressure
-      } else {
-        expect open_bits != 0
-      }
-    }
-  }
-}
+const pure_nitrogen =
+  "manifold=101 oxygen=0 nitrous=0 methane=0 hydrogen=0 nitrogen=1000000 argon=0"
 
 const promised_blend =
   "manifold=1000 oxygen=210000 nitrous=0 methane=20000 hydrogen=0 nitrogen=770000 argon=0"
 
-// Runs methane-in-air, making those of the hand moves that are approved before the step at `index`.
-// Returns the blend, or none if the recipe is held.
-fn blend_with_meddling(index: Int, meddling: [Move]) -> Text? {
+fn steps_of(text: [u8]) -> Steps { syntax.parse_recipe("sample", text.utf8_lossy()).steps }
+
+// Runs a recipe on a new panel, making those of the hand moves that are approved before the step at
+// `index`. Returns the panel as the recipe leaves it, or none if it's held.
+fn finish(steps: [Step], index: Int, meddling: [Move]) -> Panel? {
   var panel = Panel()
-  for i, step in syntax.parse_recipe("sample", methane_in_air.utf8_lossy()).steps {
+  for i, step in steps {
     for move in meddling {
       if i == index and interlock.hazard_of(panel, move) is none { panel = panel.after(move) }
     }
@@ -74,24 +50,40 @@ fn blend_with_meddling(index: Int, meddling: [Move]) -> Text? {
     if step.move() is some(move) { panel = panel.after(move) }
   }
 
-  wording.shares(panel)
+  panel
 }
 
-// A technician lets the manifold out or not, lets one gas in, and puts its regulator back.
-test "whichever gas is let in by hand partway, methane-in-air is held or makes its blend" {
-  expect blend_with_meddling(0, []) == promised_blend
+// A technician opens any set of valves. Or else they let the manifold out or not, let one gas in,
+// and put its regulator back as methane-in-air has it.
+fn meddlings() -> List<List<Move>> {
+  var all = List.filled_by(1 << Valve.all.size, open_bits => {
+    Valve.all.filter(valve => (open_bits >> Int(valve)) & 1 == 1).map(valve => Move.open(valve))
+  })
+
   settings = Map.of_pairs([(Valve.methane, 20), (Valve.nitrogen, 790), (Valve.oxygen, 1000)])
   releases: [List<Move>] = [[], [:open(:vent), :close(:vent)], [:open(:vacuum), :close(:vacuum)]]
-  for index in 0..13 {
-    for release in releases {
-      for gas in blend.gases {
-        setting = Kpa(settings.get(gas) else 0)
-        for kpa in [Kpa(20), 790, 1000] {
-          fill: List<Move> = [:set(gas, kpa), :open(gas), :close(gas), :set(gas, setting)]
-          if blend_with_meddling(index, release + fill) is some(made) {
-            expect made == promised_blend
-          }
-        }
+  for release in releases {
+    for gas in blend.gases {
+      setting = Kpa(settings.get(gas) else 0)
+      for kpa in [Kpa(20), 101, 790, 1000] {
+        all.push(release + [:set(gas, kpa), :open(gas), :close(gas), :set(gas, setting)])
+      }
+    }
+  }
+
+  all
+}
+
+test "whatever is done by hand at any step, a sample is held, or ends sealed on its blend" {
+  (text, promised) = each((purge, pure_nitrogen), (methane_in_air, promised_blend))
+  steps = steps_of(text)
+  for meddling in meddlings() {
+    for index in 0..steps.size {
+      if finish(steps, index, meddling) is some(panel) {
+        expect Valve.all.filter(valve => panel.is_open(valve)) == []
+        expect wording.shares(panel) == promised
+      } else {
+        expect not meddling.is_empty()
       }
     }
   }
@@ -99,8 +91,7 @@ test "whichever gas is let in by hand partway, methane-in-air is held or makes i
 
 // Nothing can come between the last step and the finish, so this covers any hand moves at all.
 test "methane-in-air's last step moves nothing, and allows just the blend that it promises" {
-  last =
-    syntax.parse_recipe("sample", methane_in_air.utf8_lossy()).steps.last() else panic("no steps")
+  last = steps_of(methane_in_air).last() else panic("no steps")
   expect last.move() is none and last.conditions.has(:at_least(:manifold, interlock.rated_limit))
   shares: [Ppm] = [210_000, 0, 20_000, 0, 770_000, 0]
   for i, gas in blend.gases {
