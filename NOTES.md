@@ -26,6 +26,8 @@ None.
 14. By the time `abort` answers `ok`, no supply line is open.
 15. `abort` never opens a valve, and never moves the vent, the vacuum or a regulator.
 16. Once a connection has been reset, at most one more of its commands is run.
+17. Whatever is done by hand along the way, a sample finishes only with the manifold sealed and
+    holding what it promises. For `purge`, that's nitrogen alone at 101 kPa.
 
 ## Other rules that a technician would notice
 - A new panel has every valve closed, every regulator at 0 and 101 kPa of nitrogen in the manifold.
@@ -33,7 +35,9 @@ None.
 - An open line's regulator can be lowered, or set to what it already is, whatever the blend. But
   `open` gets the blend interlock even if the line is already open.
 - Once a recipe with a `blend` condition has been loaded, a controller from before the blend refuses
-  the journal, and exits with 4. That includes the sample methane-in-air.
+  the journal, and exits with 4. That includes both samples.
+- `purge` doesn't open the nitrogen while its regulator is under 102 kPa, which would flush nothing.
+  Its last check goes by the shares that `blend` gives, so it can't see a trace of under 0.5 ppm.
 - `preview` says that a recipe holds at step 1 where `start` would be refused by that step's
   interlock. It never carries the status's warning about a failing disk.
 - A restart puts the panel back as it was, open valves included. A shutdown closes none.

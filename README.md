@@ -22,18 +22,18 @@ Connect with a line client, such as `nc 127.0.0.1 7000`. Here `>` marks what you
     > open oxygen
     error interlock: oxidizer oxygen and fuel methane would be open together
     > start
-    ok running purge step 1/6 (set nitrogen 300)
-    event held purge step 2/6 (open vent): needs methane closed, but it is open
+    ok running purge step 1/7 (set nitrogen 300)
+    event held purge step 2/7 (open vent): needs methane closed, but it is open
 
 Kill the controller, start it again and reconnect:
 
-    event interrupted purge step 2/6 (open vent): needs methane closed, but it is open
+    event interrupted purge step 2/7 (open vent): needs methane closed, but it is open
     > resume
     error interlock: step 2: needs methane closed, but it is open
     > close methane
     ok manifold=101
     > resume
-    ok running purge step 2/6 (open vent)
+    ok running purge step 2/7 (open vent)
     event finished purge
 
 ## The panel
@@ -106,8 +106,7 @@ answered.
 
 ## Recipes
 Each line is a move or `wait SECONDS`, and may end with conditions on the panel before that step.
-Those conditions, and the check that every move gets, are the step's interlock. recipes/ has two
-samples.
+Those conditions, and the check that every move gets, are the step's interlock.
 
     # A comment
     set argon 300
@@ -125,6 +124,11 @@ hold:
 
     ok finishes purge manifold=101 oxygen=0 nitrous=0 methane=0 hydrogen=0 nitrogen=1000000 argon=0
     ok holds rich step 4/4 (open oxygen): oxygen would meet 495000 ppm of fuel, over its limit of 40000
+
+recipes/ has two samples. Whatever is done by hand along the way, each finishes only with every valve
+closed and its own result in the manifold. Otherwise it's held, and names what's wrong.
+- `purge` leaves nitrogen alone at 101 kPa.
+- `methane-in-air` leaves 2% methane, 21% oxygen and 77% nitrogen at 1000 kPa.
 
 ## What's proved
 The panel:
@@ -189,7 +193,7 @@ reads back.
   with a plain model.
 - That the records of an older controller are read as it meant them. The tests keep three such
   journals, one of them with aborts that closed nothing.
-- That methane-in-air can finish only with the blend that it promises.
+- That each sample can finish only sealed, and with the blend that it promises.
 - That a `wait` lasts as long as it says, and that steps are taken on time.
 - The handling of connections, including that at most one more command is run after a reset.
 

@@ -18,6 +18,6 @@ close nitrogen
 open oxygen when manifold >= 790 and manifold <= 790 and oxygen >= 1000 and blend methane >= 25316 and blend nitrogen >= 974684
 close oxygen
 
-# Check the blend in a step of its own, so that a wrong one doesn't keep the oxygen open. Shares are
-# rounded, so each is held to its exact value.
-wait 0 when manifold >= 1000 and blend oxygen >= 210000 and blend oxygen <= 210000 and blend methane >= 20000 and blend methane <= 20000 and blend nitrogen >= 770000 and blend nitrogen <= 770000 and blend nitrous <= 0 and blend hydrogen <= 0 and blend argon <= 0
+# Check the result in a step of its own, so that a wrong one doesn't keep the oxygen open. Shares
+# are rounded, so each is held to its exact value.
+wait 0 when oxygen closed and nitrous closed and methane closed and hydrogen closed and nitrogen closed and argon closed and vent closed and vacuum closed and manifold >= 1000 and blend oxygen >= 210000 and blend oxygen <= 210000 and blend methane >= 20000 and blend methane <= 20000 and blend nitrogen >= 770000 and blend nitrogen <= 770000 and blend nitrous <= 0 and blend hydrogen <= 0 and blend argon <= 0

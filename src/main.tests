@@ -454,7 +454,7 @@ test "a purge doesn't run with the vacuum open" {
     start_recipe("purge")
     wait(20s)
     expect ask("status")
-      == "ok held purge step 2/6 (open vent): needs vacuum closed, but it is open"
+      == "ok held purge step 2/7 (open vent): needs vacuum closed, but it is open"
   })
 }
 

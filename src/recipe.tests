@@ -89,10 +89,27 @@ test "whatever is done by hand at any step, a sample is held, or ends sealed on 
   }
 }
 
-// Nothing can come between the last step and the finish, so this covers any hand moves at all.
-test "methane-in-air's last step moves nothing, and allows just the blend that it promises" {
-  last = steps_of(methane_in_air).last() else panic("no steps")
-  expect last.move() is none and last.conditions.has(:at_least(:manifold, interlock.rated_limit))
+// Nothing can come between the last step and the finish, so these three cover any hand moves at
+// all.
+fn last_step(text: [u8]) -> Step { steps_of(text).last() else panic("no steps") }
+
+test "a sample's last step moves nothing, and needs every valve closed" {
+  last = last_step(each(purge, methane_in_air))
+  expect last.move() is none and Valve.all.all(valve => last.conditions.has(:closed(valve)))
+}
+
+test "purge's last step allows just nitrogen at 101 kPa" {
+  needed: [Condition] = [
+    :at_least(:manifold, 101),
+    :at_most(:manifold, 101),
+    :share_at_least(:nitrogen, 1_000_000),
+  ]
+  expect needed.all(condition => last_step(purge).conditions.has(condition))
+}
+
+test "methane-in-air's last step allows just the blend that it promises" {
+  last = last_step(methane_in_air)
+  expect last.conditions.has(:at_least(:manifold, interlock.rated_limit))
   shares: [Ppm] = [210_000, 0, 20_000, 0, 770_000, 0]
   for i, gas in blend.gases {
     expect last.conditions.has(:share_at_most(gas, shares[i]))
