@@ -378,6 +378,13 @@ fn start_recipe(name: Str) {
   expect ask("start").starts_with("ok running {name} step 1/")
 }
 
+// Resumes the recipe, and returns the status once it has had time to end.
+fn status_after_resume() -> Text {
+  expect ask("resume").starts_with("ok running")
+  wait(20s)
+  ask("status")
+}
+
 test "the sample recipes run to their ends" {
   with_server(() => {
     for (name, pressure) in [("methane-in-air", 1000), ("purge", 101)] {
@@ -448,6 +455,39 @@ test "methane-in-air doesn't go on with hydrogen in place of its methane" {
   })
 }
 
+test "methane-in-air doesn't start with a line left open" {
+  with_server(() => {
+    gas = each("oxygen", "methane", "nitrogen")
+    make_moves(["set {gas} 150", "open {gas}"])
+    _ = ask("load methane-in-air")
+    expect ask("start") == "error interlock: step 1: needs {gas} closed, but it is open"
+
+    wait(20s)
+    untouched = no_blend.replace("manifold=0", "manifold=150").replace("{gas}=0", "{gas}=150")
+    expect ask("pressures") == "ok {untouched}"
+    expect open_valves() == [gas]
+
+    make_moves(["close {gas}"])
+    expect ask("preview") == "ok finishes methane-in-air {sample_blend}"
+  })
+}
+
+test "methane-in-air waits for a line that was opened partway to be closed" {
+  with_server(() => {
+    start_recipe("methane-in-air")
+    wait(400ms)
+    make_moves(["open oxygen"])
+    expect status_after_resume()
+      == "ok held methane-in-air step 3/13 (set oxygen 1000): needs oxygen closed, but it is open"
+    expect ask("pressures").starts_with("ok manifold=101 oxygen=0 ")
+    expect open_valves() == ["oxygen"]
+
+    make_moves(["close oxygen"])
+    expect status_after_resume() == "ok finished methane-in-air"
+    expect ask("blend") == "ok {sample_blend}"
+  })
+}
+
 test "a purge doesn't run with the vacuum open" {
   with_server(() => {
     _ = ask("open vacuum")
@@ -462,13 +502,6 @@ fn start_purge_until_wait() {
   start_recipe("purge")
   wait(2s)
   expect ask("status").ends_with("(wait 10)")
-}
-
-// Resumes the recipe, and returns the status once it has had time to end.
-fn status_after_resume() -> Text {
-  expect ask("resume").starts_with("ok running")
-  wait(20s)
-  ask("status")
 }
 
 test "a purge doesn't finish on hydrogen that was let in during its wait" {
