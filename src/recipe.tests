@@ -37,15 +37,22 @@ const promised_blend =
 
 fn steps_of(text: [u8]) -> Steps { syntax.parse_recipe("sample", text.utf8_lossy()).steps }
 
-// Runs a recipe on a new panel, making those of the hand moves that are approved before the step at
-// `index`. Returns the panel as the recipe leaves it, or none if it's held.
+// Makes those of the hand moves that are approved.
+fn meddled(start: Panel, meddling: [Move]) -> Panel {
+  var panel = start
+  for move in meddling {
+    if interlock.hazard_of(panel, move) is none { panel = panel.after(move) }
+  }
+
+  panel
+}
+
+// Runs a recipe on a new panel, with hand moves before the step at `index`. Returns the panel as
+// the recipe leaves it, or none if it's held.
 fn finish(steps: [Step], index: Int, meddling: [Move]) -> Panel? {
   var panel = Panel()
   for i, step in steps {
-    for move in meddling {
-      if i == index and interlock.hazard_of(panel, move) is none { panel = panel.after(move) }
-    }
-
+    if i == index { panel = meddled(panel, meddling) }
     if step.obstacle(panel) is not none { return none }
     if step.move() is some(move) { panel = panel.after(move) }
   }
@@ -85,6 +92,22 @@ test "whatever is done by hand at any step, a sample is held, or ends sealed on 
       } else {
         expect not meddling.is_empty()
       }
+    }
+  }
+}
+
+test "methane-in-air never turns up an open line, nor starts or opens the vacuum while one is open" {
+  steps = steps_of(methane_in_air)
+  for index, step in steps {
+    undisturbed = finish(steps[..index], 0, []) else panic("an undisturbed sample isn't held")
+    for meddling in meddlings() {
+      before = meddled(undisturbed, meddling)
+      if step.obstacle(before) is not none { continue }
+
+      after = before.after(step.move() else continue)
+      open_lines = blend.gases.filter(line => before.is_open(line))
+      expect open_lines.filter(line => after.setpoint(line) > before.setpoint(line)) == []
+      if index == 0 or step.move() == :open(:vacuum) { expect open_lines == [] }
     }
   }
 }
