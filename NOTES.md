@@ -1,7 +1,9 @@
 # Notes
 
 ## Open questions
-None.
+- Should `purge` refuse to start with the nitrogen open, as `methane-in-air` does with any line? Its
+  first step sets the nitrogen to 300 kPa even if it's open, and before it checks the other valves.
+  That's left so, since the gas is inert, and a purge that's started on open nitrogen ends properly.
 
 ## Rules that must always hold
 1. An oxidizer line and a fuel line are never open to the manifold together.
@@ -28,6 +30,7 @@ None.
 16. Once a connection has been reset, at most one more of its commands is run.
 17. Whatever is done by hand along the way, a sample finishes only with the manifold sealed and
     holding what it promises. For `purge`, that's nitrogen alone at 101 kPa.
+18. `methane-in-air` never turns up an open line, and never opens the vacuum while a line is open.
 
 ## Other rules that a technician would notice
 - A new panel has every valve closed, every regulator at 0 and 101 kPa of nitrogen in the manifold.

@@ -128,7 +128,8 @@ hold:
 recipes/ has two samples. Whatever is done by hand along the way, each finishes only with every valve
 closed and its own result in the manifold. Otherwise it's held, and names what's wrong.
 - `purge` leaves nitrogen alone at 101 kPa.
-- `methane-in-air` leaves 2% methane, 21% oxygen and 77% nitrogen at 1000 kPa.
+- `methane-in-air` leaves 2% methane, 21% oxygen and 77% nitrogen at 1000 kPa. It won't start, or
+  open the vacuum, while any line is open, and it never turns up an open line.
 
 ## What's proved
 The panel:
@@ -193,7 +194,8 @@ reads back.
   with a plain model.
 - That the records of an older controller are read as it meant them. The tests keep three such
   journals, one of them with aborts that closed nothing.
-- That each sample can finish only sealed, and with the blend that it promises.
+- That each sample can finish only sealed, and with the blend that it promises, and that
+  methane-in-air never turns up an open line or opens the vacuum on one.
 - That a `wait` lasts as long as it says, and that steps are taken on time.
 - The handling of connections, including that at most one more command is run after a reset.
 

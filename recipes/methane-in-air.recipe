@@ -1,10 +1,12 @@
 # 2% methane, 21% oxygen and the rest nitrogen, blended by partial pressure to 1000 kPa.
-set methane 20
-set nitrogen 790
-set oxygen 1000
+
+# Turning up an open line would fill the manifold, and one may be opened by hand before any step.
+set methane 20 when oxygen closed and nitrous closed and methane closed and hydrogen closed and nitrogen closed and argon closed
+set nitrogen 790 when nitrogen closed
+set oxygen 1000 when oxygen closed
 
 # Start from an empty, sealed manifold.
-open vacuum when vent closed and oxygen closed and nitrous closed and hydrogen closed and argon closed
+open vacuum when vent closed and oxygen closed and nitrous closed and methane closed and hydrogen closed and nitrogen closed and argon closed
 wait 5 when manifold <= 0
 close vacuum
 
