@@ -807,6 +807,21 @@ test "an abort shuts off a flush, and it stays off after a restart" {
   })
 }
 
+test "a word too many is explained, does nothing, and doesn't close the connection" {
+  with_server(() => {
+    run_recipe("flow", "set hydrogen 300\nopen hydrogen\nwait 600\nclose hydrogen")
+    for line in ["abort flow", "pause flow", "start flow", "status x", "valves all"] {
+      (command, _) = line.cut(' ')
+      expect send("ann", "{line}\n") == "error syntax: {command} takes no arguments\n"
+      expect send("ann", "status\n") == "ok running flow step 3/4 (wait 600)\n"
+    }
+
+    expect send("ann", "abort\n") == "ok ready flow\nevent ready flow\n"
+    reply = write_bytes("ann", "GET / HTTP/1.1\n", 1s)
+    expect reply.bytes() == "error unknown-command\n" and reply.is_closed()
+  })
+}
+
 test "a pause closes nothing, and an abort also closes a line that a technician opened" {
   with_server(() => {
     run_recipe("fill", "set argon 202\nopen argon\nwait 600")
