@@ -96,7 +96,9 @@ had been closed by hand. The vent, the vacuum and the regulators stay as they ar
 gives an error has closed nothing.
 
 The codes are `interlock`, `syntax`, `recipe`, `no-recipe`, `underway`, `not-underway`, `journal`
-and `journal-unsure`. After `unknown-command` or `too-long`, the connection is closed.
+and `journal-unsure`. After `too-long` the connection is closed, and so it is after
+`unknown-command`, which means that the line's first word is no command. A command with a word too
+many, such as `abort flow`, gives `syntax` and does nothing.
 
 A connection that's reset, as when a script is killed, loses the commands that hadn't been run. At
 most one of them may still run before the controller learns of the reset. A client that has hung up

@@ -26,22 +26,25 @@ type Command =
 pub data UnknownCommand {}
 
 fn parse_command(line: [u8]) -> Command {
-  text = (line.utf8() else fail UnknownCommand {}).lower_ascii()
+  text = line.utf8_lossy().lower_ascii()
   words = text.words().list()
-  match words {
-    ["valves"] => :valves
-    ["pressures"] => :pressures
-    ["blend"] => :blend
-    ["status"] => :status
-    ["preview"] => :preview
-    ["start"] => :start
-    ["pause"] => :pause
-    ["resume"] => :resume
-    ["abort"] => :abort
-    ["load", ..] => :load(syntax.parse_recipe_name(words[1..]))
-    ["open" | "close" | "set", ..] => :move(syntax.parse_move(words))
+  command: Command = match words {
+    ["valves", ..] => :valves
+    ["pressures", ..] => :pressures
+    ["blend", ..] => :blend
+    ["status", ..] => :status
+    ["preview", ..] => :preview
+    ["start", ..] => :start
+    ["pause", ..] => :pause
+    ["resume", ..] => :resume
+    ["abort", ..] => :abort
+    ["load", ..] => return :load(syntax.parse_recipe_name(words[1..]))
+    ["open" | "close" | "set", ..] => return :move(syntax.parse_move(words))
     else => fail UnknownCommand {}
   }
+
+  if words is [name, _, ..] { fail BadSyntax { reason: "{name} takes no arguments" } }
+  command
 }
 
 // Carries out the command on a line, and returns its one line of reply.
