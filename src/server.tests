@@ -363,6 +363,23 @@ test "a technician who has left doesn't keep a place" {
   expect unanswered(play(5s, technicians), 257) == [100]
 }
 
+test "while moves are being run, a newcomer takes a place that was just given up" {
+  flood = [test_peers.send(500, "set argon 1\n".repeat(500))]
+  handover = [
+    Step { after_ms: 500, action: :close },
+    Step { action: :dial(port), peer: "256" },
+    Step { ..say(2000, "status"), peer: "256" },
+  ]
+  technicians = List.filled_by(256, number => match number {
+    100 => bystander(number, flood)
+    255 => bystander(number, handover)
+    else => bystander(number)
+  })
+
+  heard = play(6s, technicians + [Client { name: "256", steps: [] }])
+  expect unanswered(heard, 257) == [255]
+}
+
 test "a connection that's being closed doesn't keep a technician out" {
   deaf = technician("deaf", [
     Step { action: :limit_reads(0, 1000) },

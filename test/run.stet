@@ -41,15 +41,38 @@ fn start_controller(port: net.Port) -> exec.Child {
   child
 }
 
+fn served_client(port: net.Port) -> Client {
+  var client = Client(port)
+  client.ask("valves", "ok oxygen=closed")
+  client
+}
+
 fn serves_a_newcomer_when_full(port: net.Port) {
   var clients = List<Client>()
-  for _ in 0..300 {
-    var client = Client(port)
-    client.ask("valves", "ok oxygen=closed")
-    clients.push(take client)
-  }
+  for _ in 0..300 { clients.push(served_client(port)) }
 
   for edit client in clients[300 - 256..] { client.ask("valves", "ok oxygen=closed") }
+}
+
+// Only a real socket shows how soon a reply bounces off a client that left without waiting for it.
+fn keeps_everyone_if_a_place_is_given_up(port: net.Port, last_words: Str) {
+  var clients = List<Client>()
+  for _ in 0..256 { clients.push(served_client(port)) }
+
+  var flood = clients.remove(100)
+  flood.socket.add("set argon 1\n".repeat(500))
+  flood.expect_line("ok")
+  leaver = clients.pop() else panic("there are clients")
+  leaver.socket.add(last_words)
+  Net.close(leaver.socket)
+  clients.push(served_client(port))
+  for edit client in clients { client.ask("status", "ok") }
+
+  // This time nobody has left, and the flood's sender has been silent longest.
+  for _ in 1..500 { flood.expect_line("ok") }
+  clients.push(served_client(port))
+  for edit client in clients { client.ask("status", "ok") }
+  if Net.peek(flood.socket) is not :broken { panic("nobody was displaced") }
 }
 
 // The recipe has the most steps allowed, in a file of nearly the largest size.
@@ -149,6 +172,10 @@ fn main() {
   port = settings.port("PORT") else panic("PORT isn't set")
   first = start_controller(port)
   serves_a_newcomer_when_full(port)
+  for last_words in ["", "status\n".repeat(50)] {
+    keeps_everyone_if_a_place_is_given_up(port, last_words)
+  }
+
   preview_largest_blend_recipe(port)
   start_largest_recipe(port)
   _ = exec.stop(first, :kill, 10s)
