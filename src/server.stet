@@ -7,13 +7,15 @@ import ./controller { Controller }
 import ./protocol
 
 const max_line_bytes = 256  // This includes the line ending.
-const max_sessions = 256
 
-const limits = conns.Limits {
-  max_unsent_bytes: 1 << 20,
-  max_connections: max_sessions + 1,  // The spare one lets a newcomer in to take another's place.
-  idle_timeout: forever,  // A technician may watch a long recipe without sending anything.
-  write_timeout: 60s,
+fn limits_for(max_sessions: u16) -> conns.Limits {
+  conns.Limits {
+    max_unsent_bytes: 1 << 20,
+    // The spare lets a newcomer in to take another's place.
+    max_connections: Int(max_sessions) + 1,
+    idle_timeout: forever,  // A technician may watch a long recipe without sending anything.
+    write_timeout: 60s,
+  }
 }
 
 type SessionId = Int
@@ -30,15 +32,16 @@ type Session {
 pub type Server {
   controller: Controller,
   recipes: Path,
-  sockets: Conns<SessionId> = Conns.new(limits),
+  max_sessions: u16,
+  sockets: Conns<SessionId>,
   sessions: Map<SessionId, Session> = Map(),
   closing: List<SessionId> = [],  // Ended sessions whose sockets still hold a place, oldest first.
   next_id: SessionId = 0,
   was_running: Bool = false,
 }
 
-pub fn Server.new(take controller: Controller, recipes: Path) -> Server {
-  Server { controller, recipes }
+pub fn Server.new(take controller: Controller, recipes: Path, max_sessions: u16 = 256) -> Server {
+  Server { controller, recipes, max_sessions, sockets: Conns.new(limits_for(max_sessions)) }
 }
 
 // Serves until the task is canceled. Each round answers at most one line from each session, so a
@@ -96,7 +99,7 @@ fn Server.admit(edit self, take socket: net.Conn) {
   @sessions[id] = session
   if @controller.is_waiting_for_technician() { @send(id, protocol.event(@controller)) }
 
-  if @sessions.size + @closing.size > max_sessions and @least_needed() is some(other) {
+  if @sessions.size + @closing.size > @max_sessions and @least_needed() is some(other) {
     @disconnect(other)
   }
 }

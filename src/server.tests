@@ -65,9 +65,9 @@ with fake_net,
 const port = 7000
 
 // As in main, the port is taken first, so whoever connects during the replay waits.
-fn run_controller() {
+fn run_controller(max_sessions: u16 = 256) {
   listener = net.listen("127.0.0.1", port)
-  var server = Server(Controller(Journal.open("data")), "recipes")
+  var server = Server(Controller(Journal.open("data")), "recipes", max_sessions)
   server.serve(listener)
 }
 
@@ -79,7 +79,7 @@ fn technician(name: Str, steps: [Step]) -> Client {
 fn say(after_ms: Int, command: Str) -> Step { test_peers.send(after_ms, "{command}\n") }
 
 // Runs the controller beside the technicians, and returns the lines that they receive.
-fn play(duration: Duration, technicians: [Client]) -> List<Text> {
+fn play(duration: Duration, technicians: [Client], max_sessions: u16 = 256) -> List<Text> {
   var heard = List<Text>()
   _ = always(
     () => Hardware.is_safe(),
@@ -94,7 +94,7 @@ fn play(duration: Duration, technicians: [Client]) -> List<Text> {
 
         []
       },
-      () => run_controller() catch e { Log.line("the controller didn't start: {e}") },
+      () => run_controller(max_sessions) catch e { Log.line("the controller didn't start: {e}") },
     ),
   )
   heard
@@ -380,6 +380,71 @@ test "while moves are being run, a newcomer takes a place that was just given up
   expect unanswered(heard, 257) == [255]
 }
 
+table LastWords | text: Str {
+  nothing       | ""
+  blank_lines   | "\n \n\n"
+  half_a_line   | "stat"
+  question      | "valves\n"
+  move          | "set nitrogen 1\n\n"
+  nonsense      | "oops\n"
+}
+
+type Leaving = half_close | close | reset
+
+table step_to_leave(leaving: Leaving) -> Step {
+  :half_close => Step { action: :shutdown }
+  :close      => Step { action: :close }
+  :reset      => Step { action: :reset }
+}
+
+// There are three places. The watcher has been silent longest, and the worker keeps the controller
+// busy. The newcomer connects straight after the steps that the third client takes.
+fn play_newcomer(work: BatchSize, steps: [Step]) -> List<Text> {
+  // A hang-up that's still on its way when the newcomer arrives can't be known of.
+  fake_net.Network.set_faults(fake_net.Faults { max_delay_ms: 0, slow_writes_per_1000: 0 })
+  arrival = [Step { action: :dial(port), peer: "new" }, Step { ..say(1000, "status"), peer: "new" }]
+  technicians = [
+    technician("watcher", [say(1000, "status")]),
+    technician("worker", [test_peers.send(100, "\n" + "set argon 1\n".repeat(work))]),
+    technician("third", [say(100, "")] + steps + arrival),
+    Client { name: "new", steps: [] },
+  ]
+  heard = play(2s, technicians, max_sessions: 3)
+  expect heard.has("new: ok empty") and heard.count(line => line.starts_with("worker: ok")) == work
+  heard
+}
+
+test "however and whenever a client leaves, nobody is displaced for its place" (
+  work: BatchSize,
+  last_words: LastWords,
+  says_after: Pause,
+  leaves_after: Pause,
+  leaving: Leaving,
+) {
+  departure = Step { ..step_to_leave(leaving), after_ms: leaves_after }
+  heard = play_newcomer(work, [test_peers.send(says_after, last_words.text), departure])
+  expect heard.has("watcher: ok empty")
+  if leaving is :half_close and last_words is :question | :move {
+    expect heard.any(line => line.starts_with("third: ok"))
+  }
+}
+
+test "a client with commands waiting gives up its place by hanging up, but not by a half close" (
+  work: BatchSize,
+  waiting: BatchSize,
+  leaves_after: Pause,
+  leaving: Leaving,
+) {
+  departure = Step { ..step_to_leave(leaving), after_ms: leaves_after }
+  heard = play_newcomer(work, [test_peers.send(0, "set nitrogen 1\n".repeat(waiting)), departure])
+  if leaving is :half_close {
+    expect heard.count(line => line.starts_with("third: ok")) == waiting
+    if waiting == 30 { expect not heard.has("watcher: ok empty") }  // It can't have finished yet.
+  } else {
+    expect heard.has("watcher: ok empty")
+  }
+}
+
 test "a connection that's being closed doesn't keep a technician out" {
   deaf = technician("deaf", [
     Step { action: :limit_reads(0, 1000) },
@@ -478,7 +543,7 @@ test "a shutdown gives a slow reader a moment to take its replies" {
 
       []
     },
-    () => tasks.cancel_when(run_controller, () => { _ = tasks.sleep(1s) }),
+    () => tasks.cancel_when(() => run_controller(), () => { _ = tasks.sleep(1s) }),
   )
   expect replies == 6000
 }
