@@ -81,3 +81,6 @@
 - Up to 256 can be connected. One more displaces a connection that's being closed, or else whoever
   has been silent longest. A client is also dropped if 1 MiB of replies is waiting for it, or it
   takes none of them for a minute.
+- Nobody is displaced for the place of a client that has already hung up or been reset. But one that
+  hangs up with commands waiting looks as if it has only finished sending, and so keeps its place,
+  until a reply to it has bounced.

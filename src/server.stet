@@ -25,8 +25,18 @@ type Session {
   last_heard: MonotonicTime,
   lines: LineReader = LineReader.new_fail_fast(max_line_bytes),
   input: List<u8> = [],
-  has_backlog: Bool = false,  // There may be whole lines that haven't been answered.
+  has_backlog: Bool = false,  // `lines` is at a line that hasn't been answered.
   has_input_ended: Bool = false,
+}
+
+// Moves to the next line that isn't blank, or returns false if none has arrived. A last line with
+// no ending is never run, since it may be a command that was cut short.
+fn Session.next_line(edit self) -> Bool {
+  while @lines.next_from_buffer(edit @input, ended: false) {
+    if not @lines.line().trim().is_empty() { return true }
+  }
+
+  false
 }
 
 pub type Server {
@@ -50,12 +60,9 @@ pub fn Server.serve(edit self, listener: net.Conn) {
   while tasks.yield_now() {
     timeout = @time_until_work()
     tasks.limit_waits(timeout, () => @sockets.wait_and_accept([listener.id()]))
-    while @sockets.next() is some(event) { @handle(take event) }
-    for id in @sessions_with_backlog() {
-      @answer_next_line(id)
-      @announce_if_stopped()
-    }
-
+    @handle_events()
+    for id in @sessions_with_backlog() { @give_turn(id) }
+    @make_room()
     @controller.tick()
     @announce_if_stopped()
   }
@@ -71,26 +78,27 @@ fn Server.time_until_work(self) -> Duration {
   if @sessions_with_backlog().is_empty() { @controller.time_until_tick() } else { 0s }
 }
 
+fn Server.handle_events(edit self) {
+  while @sockets.next() is some(event) { @handle(take event) }
+}
+
 fn Server.handle(edit self, take event: conns.Event<SessionId>) {
   match take event {
     :accepted(socket, _) => @admit(take socket)
     :data(id, bytes) => if edit @sessions.get(id) is some(session) {
       session.input.extend(bytes)
       session.last_heard = Clock.monotonic()
-      session.has_backlog = true
-      @sockets.pause(id, true)
+      if not session.has_backlog { @find_next_line(id) }
     }
     :read_closed(id) => if edit @sessions.get(id) is some(session) {
       session.has_input_ended = true
-      session.has_backlog = true
+      if not session.has_backlog { @close(id) }
     }
     :closed(id, _) => @forget(id)
     :writable(_) => {}
   }
 }
 
-// When the server is full, another connection makes way. Forgotten ones mustn't lock out a
-// technician who needs to close a valve.
 fn Server.admit(edit self, take socket: net.Conn) {
   id = @next_id
   @next_id += 1
@@ -98,15 +106,50 @@ fn Server.admit(edit self, take socket: net.Conn) {
   if not @sockets.add(id, take socket) { return }
   @sessions[id] = session
   if @controller.is_waiting_for_technician() { @send(id, protocol.event(@controller)) }
+}
 
-  if @sessions.size + @closing.size > @max_sessions and @least_needed() is some(other) {
-    @disconnect(other)
+// When the server is full, another connection makes way for a newcomer. Forgotten ones mustn't lock
+// out a technician who needs to close a valve.
+fn Server.make_room(edit self) {
+  while @is_overfull() {
+    // This is chosen first, while the newcomer is still the one that was heard from last.
+    quietest = @silent_longest()
+
+    // It can take three looks to find that a client has gone: one to read its last commands, one to
+    // send a reply that bounces, and one to find that the next can't be sent.
+    for _ in 0..3 {
+      if @is_overfull() { @look_for_leavers() }
+    }
+
+    if @is_overfull() and (@closing.first() else quietest) is some(id) {
+      @disconnect(id)
+      @handle_events()
+    }
   }
 }
 
-// Returns a connection that's being closed anyway, or else the one that has been silent longest.
-fn Server.least_needed(self) -> SessionId? {
-  @closing.first() else (try @sessions.map((id, session) => (session.last_heard, id)).min()).1
+fn Server.is_overfull(self) -> Bool { @sessions.size + @closing.size > @max_sessions }
+
+fn Server.silent_longest(self) -> SessionId? {
+  (try @sessions.map((id, session) => (session.last_heard, id)).min()).1
+}
+
+// A round that lets nobody in, and only serves the sessions that may have hung up behind a backlog.
+fn Server.look_for_leavers(edit self) {
+  tasks.limit_waits(0s, () => @sockets.wait())
+  @handle_events()
+  for id in @sessions_with_backlog() {
+    if @sessions.get(id) is some(session) and Net.peek(session.socket) is not :quiet {
+      @give_turn(id)
+    }
+  }
+}
+
+fn Server.give_turn(edit self, id: SessionId) {
+  if @is_reset(id) { return @disconnect(id) }
+  @answer_line(id)
+  @announce_if_stopped()
+  @find_next_line(id)
 }
 
 // `Conns` has no event for a reset until it has read what came before, which a backlog holds up. So
@@ -117,26 +160,23 @@ fn Server.is_reset(edit self, id: SessionId) -> Bool {
   Net.peek(session.socket) is :broken or @sockets.send(id, "") is :closed
 }
 
-fn Server.answer_next_line(edit self, id: SessionId) {
-  if @is_reset(id) { return @disconnect(id) }
+// A session isn't read from while it has a line to answer. Reading goes on as soon as it has none,
+// since that's how a hang-up is seen.
+fn Server.find_next_line(edit self, id: SessionId) {
   edit session = @sessions.get(id) else return
-
-  // A last line with no ending is never run, since it may be a command that was cut short.
-  has_line = session.lines.next_from_buffer(edit session.input, ended: false) catch _ {
+  has_line = session.next_line() catch _ {
     return @dismiss(id, "error too-long: a line can have {max_line_bytes} bytes")
   }
 
-  if not has_line {
-    session.has_backlog = false
-    if session.has_input_ended { @close(id) } else { @sockets.pause(id, false) }
-    return
-  }
+  session.has_backlog = has_line
+  if session.has_input_ended and not has_line { @close(id) } else { @sockets.pause(id, has_line) }
+}
 
-  line = session.lines.line()
-  if line.trim().is_empty() { return }
+fn Server.answer_line(edit self, id: SessionId) {
+  session = @sessions.get(id) else return
 
   // Hanging up keeps a web page from posting commands in the body of a request.
-  reply = protocol.respond(edit @controller, @recipes, line) catch _ {
+  reply = protocol.respond(edit @controller, @recipes, session.lines.line()) catch _ {
     return @dismiss(id, "error unknown-command")
   }
 
@@ -161,9 +201,12 @@ fn Server.dismiss(edit self, id: SessionId, last_line: Str) {
   @close(id)
 }
 
-// Ends a session once its replies have been sent.
+// Ends a session once its replies have been sent. If both sides are done, its place is free now.
 fn Server.close(edit self, id: SessionId) {
-  if @sessions.swap_remove(id) is not none { @closing.push(id) }
+  if @sessions.swap_remove(id) is some(session) {
+    if not session.has_input_ended or @sockets.unsent_bytes(id) > 0 { @closing.push(id) }
+  }
+
   @sockets.close(id)
 }
 

@@ -518,10 +518,12 @@ test "no more is read from a technician whose commands are still waiting" {
       listener = net.listen("127.0.0.1", port)
       for _ in 0..5 {
         tasks.limit_waits(100ms, () => server.sockets.wait_and_accept([listener.id()]))
-        while server.sockets.next() is some(event) { server.handle(take event) }
+        server.handle_events()
       }
 
-      server.sessions.map((_, session) => session.input.utf8_lossy())
+      server.sessions.map((_, session) => {
+        concat([session.lines.line_with_ending(), session.input]).utf8_lossy()
+      })
     },
   )
   expect run.result == ["valves\n"]
