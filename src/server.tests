@@ -287,11 +287,8 @@ fn times_set(name: Str) -> Int {
   Hardware.moves.count(move => move is :set(line, _) and line.name == name)
 }
 
-test "a reset connection has at most one more command run, and any other has them all answered" (
-  first: Sender,
-  second: Sender,
-) {
-  senders = [(Valve.argon, first), (Valve.nitrogen, second)]
+fn expect_only_resets_to_stop(first: Sender, second: Sender, third: Sender) {
+  senders = [(Valve.argon, first), (Valve.nitrogen, second), (Valve.oxygen, third)]
   var run_before_reset = Map<Text, Int>(), replies = Map<Text, Int>()
   _ = with_peers(
     10s,
@@ -314,6 +311,26 @@ test "a reset connection has at most one more command run, and any other has the
       expect run_before_reset.get(line.name) is some(before) and times_set(line.name) <= before + 1
     }
   }
+}
+
+test "a reset connection has at most one more command run, and any other has them all answered" (
+  first: Sender,
+  second: Sender,
+  third: Sender,
+) {
+  expect_only_resets_to_stop(first, second, third)
+}
+
+test "one connection's reset doesn't delay the news of another's" {
+  steady = Sender {
+    batches: [(0, 10)],
+    is_slow_to_read: false,
+    finishes_after: none,
+    is_reset_after: none,
+  }
+
+  killed = Sender { ..steady, is_reset_after: Pause(each(0..=40)) }
+  expect_only_resets_to_stop(steady, killed, Sender { ..killed, finishes_after: 0 })
 }
 
 test "a technician who never reads is dropped, and the recipe goes on" {
