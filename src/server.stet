@@ -62,9 +62,13 @@ pub fn Server.serve(edit self, listener: net.Conn) {
     tasks.limit_waits(timeout, () => @sockets.wait_and_accept([listener.id()]))
     @handle_events()
     for id in @sessions_with_backlog() { @give_turn(id) }
-    @make_room()
     @controller.tick()
     @announce_if_stopped()
+
+    // A connection that was dropped leaves an event. A wait that finds one sends nothing, so it
+    // wouldn't learn that a reply has bounced.
+    @handle_events()
+    @make_room()
   }
 
   @close_all()
@@ -121,10 +125,8 @@ fn Server.make_room(edit self) {
       if @is_overfull() { @look_for_leavers() }
     }
 
-    if @is_overfull() and (@closing.first() else quietest) is some(id) {
-      @disconnect(id)
-      @handle_events()
-    }
+    if @is_overfull() and (@closing.first() else quietest) is some(id) { @disconnect(id) }
+    @handle_events()
   }
 }
 
