@@ -65,6 +65,7 @@
   journal.
 - `pause` and `resume` work while the disk is failing. An `abort` that can't be journaled pauses,
   and leaves the gas on.
+- While the disk hangs, every reply waits for it, even to `pause`.
 - An `abort` and its closes are one record. After a crash or a disk error, either all of it has been
   done or none of it.
 - A recipe allows half a second before each move. A wait that's cut short starts over in full.
@@ -75,12 +76,14 @@
 - A loaded recipe is saved in the journal, so editing its file has no effect until the next `load`.
 - A recipe has 1 to 1000 steps, in a file of at most 1 MiB. Its name is up to 64 letters, digits,
   dashes and underscores, and its file's name has to be in lower case.
-- A recipe's lines end with LF or CR LF. One with another line break inside a line is refused.
+- A recipe's lines end with LF or CR LF. One with another line break inside a line is refused. Its
+  last line needs no ending and there's no end mark, so a file that was cut short may still load.
 - Commands and recipes ignore case and blank lines. A command has at most 256 bytes with its ending.
 - All technicians share the one panel and recipe, and take turns a command at a time.
 - Up to 256 can be connected. One more displaces a connection that's being closed, or else whoever
   has been silent longest. A client is also dropped if 1 MiB of replies is waiting for it, or it
   takes none of them for a minute.
+- The operator has to allow enough descriptors for 256 clients. The controller doesn't check.
 - Nobody is displaced for the place of a client that has already hung up or been reset. But one that
   hangs up with commands waiting looks as if it has only finished sending, and so keeps its place,
   until a reply to it has bounced.
