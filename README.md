@@ -127,8 +127,8 @@ hold:
     ok finishes purge manifold=101 oxygen=0 nitrous=0 methane=0 hydrogen=0 nitrogen=1000000 argon=0
     ok holds rich step 4/4 (open oxygen): oxygen would meet 495000 ppm of fuel, over its limit of 40000
 
-recipes/ has two samples. Whatever is done by hand along the way, each finishes only with every valve
-closed and its own result in the manifold. Otherwise it's held, and names what's wrong.
+recipes/ has two samples. Whatever is done by hand along the way, each finishes only with every
+valve closed and its own result in the manifold. Otherwise it's held, and names what's wrong.
 - `purge` leaves nitrogen alone at 101 kPa.
 - `methane-in-air` leaves 2% methane, 21% oxygen and 77% nitrogen at 1000 kPa. It won't start, or
   open the vacuum, while any line is open, and it never turns up an open line.
