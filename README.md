@@ -11,7 +11,8 @@ step's interlock holds.
 `--data DIR` is the journal's folder (`data` by default), and `--recipes DIR` holds the recipes
 (`recipes` by default). There's no sign-in, so listen only where technicians alone can connect.
 SIGTERM stops it. The exit code is 2 for a bad option, 3 if another controller has the journal, 4 if
-the journal is damaged, and 1 for any other failure.
+the journal is damaged, and 1 for any other failure. Stopping it closes no valve, and a restart puts
+the panel back as it was, open valves included. Allow it enough descriptors for 256 clients.
 
 Connect with a line client, such as `nc 127.0.0.1 7000`. Here `>` marks what you type:
 
@@ -72,7 +73,8 @@ That goes for hand moves and recipes alike, even if no gas would flow or the mov
 Dilute the blend with an inert gas, sweep it out with one, or pump it out.
 
 ## Commands
-A command is one line, and gets one line back: `ok …`, or `error CODE` and a reason.
+A command is one line, and gets one line back: `ok …`, or `error CODE` and a reason. It isn't run
+without its line ending. While the disk hangs, every reply waits for it, even to `pause`.
 
 | Command | What it does |
 |-|-|
@@ -108,7 +110,8 @@ answered.
 
 ## Recipes
 Each line is a move or `wait SECONDS`, and may end with conditions on the panel before that step.
-Those conditions, and the check that every move gets, are the step's interlock.
+Those conditions, and the check that every move gets, are the step's interlock. There's no end mark,
+so a file that was cut short may still load.
 
     # A comment
     set argon 300
