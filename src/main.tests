@@ -4,14 +4,12 @@ import server/scenarios {
   checkpoint, close, kill, main_host, power_loss, send_sigterm, set_disk_fault, start, wait,
   write_bytes, write_file,
 }
+import ./samples { methane_in_air, methane_in_air_blend, pure_nitrogen, purge }
 
 with scenarios
 
 const all_closed = "ok oxygen=closed nitrous=closed methane=closed hydrogen=closed "
   + "nitrogen=closed argon=closed vent=closed vacuum=closed"
-
-const methane_in_air: [u8] = embed "../recipes/methane-in-air.recipe"
-const purge: [u8] = embed "../recipes/purge.recipe"
 
 const top_up = """
   set argon 300
@@ -397,11 +395,7 @@ test "the sample recipes run to their ends" {
   })
 }
 
-const new_blend = "manifold=101 oxygen=0 nitrous=0 methane=0 hydrogen=0 nitrogen=1000000 argon=0"
 const no_blend = "manifold=0 oxygen=0 nitrous=0 methane=0 hydrogen=0 nitrogen=0 argon=0"
-
-const sample_blend =
-  "manifold=1000 oxygen=210000 nitrous=0 methane=20000 hydrogen=0 nitrogen=770000 argon=0"
 
 fn make_moves(commands: [Str]) {
   for command in commands { expect ask(command).starts_with("ok manifold=") }
@@ -409,15 +403,15 @@ fn make_moves(commands: [Str]) {
 
 test "the blend follows a recipe, a venting and a top-up, and comes back after a restart" {
   with_server(() => {
-    expect ask("blend") == "ok {new_blend}"
+    expect ask("blend") == "ok {pure_nitrogen}"
     start_recipe("methane-in-air")
     wait(20s)
-    expect ask("blend") == "ok {sample_blend}"
+    expect ask("blend") == "ok {methane_in_air_blend}"
     expect ask("open methane")
       == "error interlock: methane would meet 210000 ppm of oxidizer, over its limit of 10000"
 
     make_moves(["open vent", "close vent"])
-    expect ask("blend") == "ok {sample_blend.replace("manifold=1000", "manifold=101")}"
+    expect ask("blend") == "ok {methane_in_air_blend.replace("manifold=1000", "manifold=101")}"
 
     make_moves(["open nitrogen", "close nitrogen"])
     diluted =
@@ -457,18 +451,21 @@ test "methane-in-air doesn't go on with hydrogen in place of its methane" {
 
 test "methane-in-air doesn't start with a line left open" {
   with_server(() => {
-    gas = each("oxygen", "methane", "nitrogen")
+    (gas, settings) = each(
+      ("oxygen", "oxygen=150 nitrous=0 methane=0 hydrogen=0 nitrogen=0 argon=0"),
+      ("methane", "oxygen=0 nitrous=0 methane=150 hydrogen=0 nitrogen=0 argon=0"),
+      ("nitrogen", "oxygen=0 nitrous=0 methane=0 hydrogen=0 nitrogen=150 argon=0"),
+    )
     make_moves(["set {gas} 150", "open {gas}"])
     _ = ask("load methane-in-air")
     expect ask("start") == "error interlock: step 1: needs {gas} closed, but it is open"
 
     wait(20s)
-    untouched = no_blend.replace("manifold=0", "manifold=150").replace("{gas}=0", "{gas}=150")
-    expect ask("pressures") == "ok {untouched}"
+    expect ask("pressures") == "ok manifold=150 {settings}"
     expect open_valves() == [gas]
 
     make_moves(["close {gas}"])
-    expect ask("preview") == "ok finishes methane-in-air {sample_blend}"
+    expect ask("preview") == "ok finishes methane-in-air {methane_in_air_blend}"
   })
 }
 
@@ -484,7 +481,7 @@ test "methane-in-air waits for a line that was opened partway to be closed" {
 
     make_moves(["close oxygen"])
     expect status_after_resume() == "ok finished methane-in-air"
-    expect ask("blend") == "ok {sample_blend}"
+    expect ask("blend") == "ok {methane_in_air_blend}"
   })
 }
 
@@ -518,7 +515,7 @@ test "a purge doesn't finish on hydrogen that was let in during its wait" {
 
     make_moves(["open vent", "open nitrogen", "close nitrogen", "close vent"])
     expect status_after_resume() == "ok finished purge"
-    expect ask("blend") == "ok {new_blend}"
+    expect ask("blend") == "ok {pure_nitrogen}"
   })
 }
 
@@ -536,7 +533,7 @@ test "a purge flushes hydrogen out, unless its nitrogen has been turned off" {
   with_server(() => {
     make_moves(["set hydrogen 400", "open hydrogen", "close hydrogen"])
     _ = ask("load purge")
-    expect ask("preview") == "ok finishes purge {new_blend}"
+    expect ask("preview") == "ok finishes purge {pure_nitrogen}"
 
     _ = ask("start")
     wait(500ms)
@@ -549,7 +546,7 @@ test "a purge flushes hydrogen out, unless its nitrogen has been turned off" {
     }
 
     expect status_after_resume() == "ok finished purge"
-    expect ask("blend") == "ok {new_blend}"
+    expect ask("blend") == "ok {pure_nitrogen}"
   })
 }
 
@@ -608,8 +605,8 @@ test "a preview gives the final blend, and changes nothing" {
   with_server(() => {
     expect ask("preview") == "error no-recipe: load one first"
     expect ask("load methane-in-air") == "ok ready methane-in-air"
-    expect ask("preview") == "ok finishes methane-in-air {sample_blend}"
-    expect ask("blend") == "ok {new_blend}"
+    expect ask("preview") == "ok finishes methane-in-air {methane_in_air_blend}"
+    expect ask("blend") == "ok {pure_nitrogen}"
     expect ask("status") == "ok ready methane-in-air"
   })
 }
