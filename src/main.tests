@@ -11,12 +11,18 @@ with scenarios
 const all_closed = "ok oxygen=closed nitrous=closed methane=closed hydrogen=closed "
   + "nitrogen=closed argon=closed vent=closed vacuum=closed"
 
+const no_blend = "manifold=0 oxygen=0 nitrous=0 methane=0 hydrogen=0 nitrogen=0 argon=0"
+
 const top_up = """
   set argon 300
   open argon when vent closed
   wait 60 when argon open
   close argon
   """
+
+const top_up_wait = "step 3/4 (wait 60)"  // The argon is open by then.
+
+const flow = "set hydrogen 300\nopen vent\nopen hydrogen\nwait 600\nclose hydrogen"
 
 fn with_server(scene: fn()) {
   files: [(Str, [u8])] = [
@@ -30,6 +36,56 @@ fn with_server(scene: fn()) {
 // Sends text on the named connection, which stays open, and returns what arrives within a second.
 fn send(connection: Str, text: Str) -> Text {
   write_bytes(connection, text, 1s).bytes().utf8_lossy()
+}
+
+// Sends one command on a connection of its own, and returns the reply without any events.
+fn ask(command: Str) -> Text {
+  received = send(command, "{command}\n")
+  close(command)
+  received.lines().filter(line => not line.starts_with("event ")).join("\n")
+}
+
+fn open_valves() -> List<Text> {
+  ask("valves").words().filter_map(word => copy (try word.strip_suffix("=open")))
+}
+
+fn make_moves(commands: [Str]) {
+  for command in commands { expect ask(command).starts_with("ok manifold=") }
+}
+
+type Stop = kill | power_loss | shutdown
+
+fn restart_after(stop: Stop) {
+  match stop {
+    :kill => kill()
+    :power_loss => power_loss()
+    :shutdown => send_sigterm()
+  }
+
+  start([])
+}
+
+fn start_recipe(name: Str) {
+  expect ask("load {name}") == "ok ready {name}"
+  expect ask("start").starts_with("ok running {name} step 1/")
+}
+
+// Starts a recipe, and returns 2 s later, when it has to be running this step.
+fn run_until(name: Str, step: Str) {
+  start_recipe(name)
+  wait(2s)
+  expect ask("status") == "ok running {name} {step}"
+}
+
+// Starts a recipe with these steps, and gives it time to reach its wait or its end.
+fn run_recipe(name: Str, steps: Str) {
+  write_file("recipes/{name}.recipe", steps)
+  start_recipe(name)
+  wait(2s)
+}
+
+fn too_much_fuel(ppm: Int) -> Text {
+  "oxygen would meet {ppm} ppm of fuel, over its limit of 40000"
 }
 
 test "a command may come in pieces, in any case, and among blank lines" {
@@ -67,29 +123,6 @@ test "a shutdown doesn't wait long for an idle technician" {
   })
 }
 
-// Sends one command on a connection of its own, and returns the reply without any events.
-fn ask(command: Str) -> Text {
-  received = send(command, "{command}\n")
-  close(command)
-  received.lines().filter(line => not line.starts_with("event ")).join("\n")
-}
-
-fn open_valves() -> List<Text> {
-  ask("valves").words().filter_map(word => copy (try word.strip_suffix("=open")))
-}
-
-type Stop = kill | power_loss | shutdown
-
-fn restart_after(stop: Stop) {
-  match stop {
-    :kill => kill()
-    :power_loss => power_loss()
-    :shutdown => send_sigterm()
-  }
-
-  start([])
-}
-
 test "technicians move valves by hand, within the interlocks" {
   with_server(() => {
     expect ask("set methane 150") == "ok manifold=101"
@@ -102,10 +135,6 @@ test "technicians move valves by hand, within the interlocks" {
     expect ask("pressures")
       == "ok manifold=150 oxygen=0 nitrous=0 methane=150 hydrogen=0 nitrogen=0 argon=0"
   })
-}
-
-fn too_much_fuel(ppm: Int) -> Text {
-  "oxygen would meet {ppm} ppm of fuel, over its limit of 40000"
 }
 
 test "oxygen is refused until the fuel has been diluted to 4%" {
@@ -275,14 +304,27 @@ test "a move that can't be journaled isn't made" {
   })
 }
 
+// The disk makes this many more changes, and then fails every one until it's mended.
+fn fail_disk_after(working_changes: Size) {
+  main_host().edit_disk((edit disk) => {
+    disk.failing_changes = [working_changes] + List.filled(1000, 0)
+  })
+}
+
 // The disk takes the next record, but won't sync it or let it be removed. The journal has to have a
 // record already, since its first takes more than one write.
-fn strand_next_record() {
-  main_host().edit_disk((edit disk) => disk.failing_changes = [1] + List.filled(1000, 0))
-}
+fn strand_next_record() { fail_disk_after(1) }
 
 fn mend_disk() {
   main_host().edit_disk((edit disk) => disk.failing_changes.clear())
+}
+
+// The controller is killed first, so it has no chance to remove a failed write's record.
+fn restart_on_mended_disk() {
+  kill()
+  set_disk_fault(:ok)
+  mend_disk()
+  start([])
 }
 
 const unsure =
@@ -295,16 +337,14 @@ test "a technician is warned of a refused move that a restart may make" {
     expect ask("open argon") == unsure
     expect open_valves() == []
 
-    kill()
-    mend_disk()
-    start([])
+    restart_on_mended_disk()
     expect open_valves() == ["argon"]
   })
 }
 
 test "a refused move's record is removed within a second of the disk's recovery" {
   with_server(() => {
-    if each(false, true) { start_top_up_until_wait() } else { _ = ask("close vent") }
+    if each(false, true) { run_until("top-up", top_up_wait) } else { _ = ask("close vent") }
     strand_next_record()
     expect ask("open nitrogen") == unsure
     wait(each(0s, 40s))
@@ -339,9 +379,7 @@ test "a move that a full disk refused is said to be gone, and is" {
     set_disk_fault(:full)
     expect ask("open argon") == "error journal: it couldn't be written, so nothing was done"
 
-    kill()
-    set_disk_fault(:ok)
-    start([])
+    restart_on_mended_disk()
     expect open_valves() == []
   })
 }
@@ -371,11 +409,6 @@ test "whatever fails, a move that was confirmed is kept" {
   })
 }
 
-fn start_recipe(name: Str) {
-  expect ask("load {name}") == "ok ready {name}"
-  expect ask("start").starts_with("ok running {name} step 1/")
-}
-
 // Resumes the recipe, and returns the status once it has had time to end.
 fn status_after_resume() -> Text {
   expect ask("resume").starts_with("ok running")
@@ -393,12 +426,6 @@ test "the sample recipes run to their ends" {
       expect open_valves() == []
     }
   })
-}
-
-const no_blend = "manifold=0 oxygen=0 nitrous=0 methane=0 hydrogen=0 nitrogen=0 argon=0"
-
-fn make_moves(commands: [Str]) {
-  for command in commands { expect ask(command).starts_with("ok manifold=") }
 }
 
 test "the blend follows a recipe, a venting and a top-up, and comes back after a restart" {
@@ -495,15 +522,11 @@ test "a purge doesn't run with the vacuum open" {
   })
 }
 
-fn start_purge_until_wait() {
-  start_recipe("purge")
-  wait(2s)
-  expect ask("status").ends_with("(wait 10)")
-}
+const purge_wait = "step 4/7 (wait 10)"
 
 test "a purge doesn't finish on hydrogen that was let in during its wait" {
   with_server(() => {
-    start_purge_until_wait()
+    run_until("purge", purge_wait)
     restart_after(:kill)
     make_moves(["set hydrogen 400", "open hydrogen"])
     expect status_after_resume().starts_with("ok held purge ")
@@ -521,7 +544,7 @@ test "a purge doesn't finish on hydrogen that was let in during its wait" {
 
 test "a purge doesn't finish with the vacuum open" {
   with_server(() => {
-    start_purge_until_wait()
+    run_until("purge", purge_wait)
     make_moves(["open vacuum"])
     expect status_after_resume()
       == "ok held purge step 7/7 (wait 0): needs vacuum closed, but it is open"
@@ -640,7 +663,7 @@ test "a preview names the step that would hold, with the reason that the status 
 
 test "`blend` and `preview` don't disturb a running recipe, and work while the disk is failing" {
   with_server(() => {
-    start_top_up_until_wait()
+    run_until("top-up", top_up_wait)
     wait(50s)
     if each(false, true) {
       set_disk_fault(each(:full, :error))
@@ -680,16 +703,9 @@ test "a recipe that can't be loaded says why, and can't be started" {
   })
 }
 
-// Starts top-up, and returns once it's in its wait, with argon open.
-fn start_top_up_until_wait() {
-  start_recipe("top-up")
-  wait(2s)
-  expect ask("status") == "ok running top-up step 3/4 (wait 60)"
-}
-
 test "a paused recipe moves nothing, and its wait starts over when it's resumed" {
   with_server(() => {
-    start_top_up_until_wait()
+    run_until("top-up", top_up_wait)
     wait(50s)
     expect ask("pause") == "ok paused top-up step 3/4 (wait 60)"
     wait(5m)
@@ -705,7 +721,7 @@ test "a paused recipe moves nothing, and its wait starts over when it's resumed"
 
 test "a hand move pauses a running recipe, unless the move is refused" {
   with_server(() => {
-    start_top_up_until_wait()
+    run_until("top-up", top_up_wait)
     expect ask("set argon 5000").starts_with("error interlock")
     expect ask("status").starts_with("ok running")
     expect ask("close argon") == "ok manifold=300"
@@ -716,7 +732,7 @@ test "a hand move pauses a running recipe, unless the move is refused" {
 
 test "an interrupted recipe is reported, and waits to be resumed" {
   with_server(() => {
-    start_top_up_until_wait()
+    run_until("top-up", top_up_wait)
     write_file("recipes/top-up.recipe", "open oxygen")  // The run keeps the steps that it loaded.
     since = checkpoint()
     restart_after(each(Stop.all))
@@ -735,7 +751,7 @@ test "an interrupted recipe is reported, and waits to be resumed" {
 
 test "a resume names the failing condition, and works after a hand correction" {
   with_server(() => {
-    start_top_up_until_wait()
+    run_until("top-up", top_up_wait)
     _ = ask("close argon")
     restart_after(:power_loss)
     expect ask("resume") == "error interlock: step 3: needs argon open, but it is closed"
@@ -768,7 +784,7 @@ test "a resume checks the regulators and the pressure that were rebuilt" {
 
 test "an aborted recipe stays aborted after a crash" {
   with_server(() => {
-    start_top_up_until_wait()
+    run_until("top-up", top_up_wait)
     expect ask("abort") == "ok ready top-up"
     restart_after(:power_loss)
     for command in ["pause", "resume", "abort"] {
@@ -777,15 +793,6 @@ test "an aborted recipe stays aborted after a crash" {
 
     expect open_valves() == []
   })
-}
-
-const flow = "set hydrogen 300\nopen vent\nopen hydrogen\nwait 600\nclose hydrogen"
-
-// Starts a recipe with these steps, and gives it time to reach its wait or its end.
-fn run_recipe(name: Str, steps: Str) {
-  write_file("recipes/{name}.recipe", steps)
-  start_recipe(name)
-  wait(2s)
 }
 
 test "an abort shuts off a flush, and it stays off after a restart" {
@@ -890,20 +897,14 @@ test "whenever the disk begins to fail, an abort is done whole or not at all, as
   with_server(() => {
     make_moves(["open nitrous", "open nitrogen", "open vent"])
     run_recipe("idle", "wait 600")
-    working_changes = each(0..8)
-    main_host().edit_disk((edit disk) => {
-      disk.failing_changes = [working_changes] + List.filled(1000, 0)
-    })
-
+    fail_disk_after(each(0..8))
     reply = ask("abort")
     is_done = reply == "ok ready idle"
     left_on: List<Text> = ["nitrous", "nitrogen", "vent"]
     expect is_done or reply.starts_with("error journal")
     expect open_valves() == if is_done { ["vent"] } else { left_on }
 
-    kill()
-    mend_disk()
-    start([])
+    restart_on_mended_disk()
     is_aborted = ask("status") == "ok ready idle"
     expect is_aborted == is_done or reply == unsure
     expect open_valves() == if is_aborted { ["vent"] } else { left_on }
@@ -936,7 +937,7 @@ test "of two technicians who abort at once, just one does, and both then find th
 
 test "a recipe stalls when the journal can't be written, and can still be stopped" {
   with_server(() => {
-    start_top_up_until_wait()
+    run_until("top-up", top_up_wait)
     set_disk_fault(each(:full, :error))
     expect ask("pause").starts_with("ok paused")
     expect ask("resume").starts_with("ok running")
@@ -955,7 +956,7 @@ test "a recipe stalls when the journal can't be written, and can still be stoppe
 
 test "an abort shuts off a stalled recipe's gas, once the disk has recovered" {
   with_server(() => {
-    start_top_up_until_wait()
+    run_until("top-up", top_up_wait)
     set_disk_fault(:full)
     wait(62s)
     set_disk_fault(:ok)
@@ -984,19 +985,13 @@ test "a technician is warned of a stalled step that a restart may make" {
 test "whenever the disk begins to fail, a restart moves nothing unless the status warned of it" {
   with_server(() => {
     if each(false, true) { start_recipe("top-up") } else { _ = ask("close vent") }
-    working_changes = each(0..12)
-    main_host().edit_disk((edit disk) => {
-      disk.failing_changes = [working_changes] + List.filled(1000, 0)
-    })
-
+    fail_disk_after(each(0..12))
     wait(2s)
     _ = ask("open nitrogen")
     was_warned = ask("status").ends_with(restart_warning)
     before = [ask("valves"), ask("pressures")]
 
-    kill()
-    mend_disk()
-    start([])
+    restart_on_mended_disk()
     expect was_warned or [ask("valves"), ask("pressures")] == before
   })
 }
@@ -1010,9 +1005,7 @@ test "a step that stalled is made just once, even if a restart finds its record"
     expect ask("status") == "ok stalled top-up step 2/4 (open argon){restart_warning}"
     expect open_valves() == []
 
-    kill()
-    mend_disk()
-    start([])
+    restart_on_mended_disk()
     expect ask("status") == "ok interrupted top-up step 3/4 (wait 60)"
     expect open_valves() == ["argon"]
   })
@@ -1046,7 +1039,7 @@ test "every technician hears when a running recipe stops" {
 
 test "a technician who connects after a crash is told of the interrupted recipe" {
   with_server(() => {
-    start_top_up_until_wait()
+    run_until("top-up", top_up_wait)
     restart_after(:kill)
     expect send("ann", "") == "event interrupted top-up step 3/4 (wait 60)\n"
   })
