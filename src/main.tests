@@ -24,7 +24,7 @@ const top_up_wait = "step 3/4 (wait 60)"  // The argon is open by then.
 
 const flow = "set hydrogen 300\nopen vent\nopen hydrogen\nwait 600\nclose hydrogen"
 
-fn with_server(scene: fn()) {
+pub fn with_server(scene: fn()) {
   files: [(Str, [u8])] = [
     ("recipes/methane-in-air.recipe", methane_in_air),
     ("recipes/purge.recipe", purge),
@@ -34,12 +34,12 @@ fn with_server(scene: fn()) {
 }
 
 // Sends text on the named connection, which stays open, and returns what arrives within a second.
-fn send(connection: Str, text: Str) -> Text {
+pub fn send(connection: Str, text: Str) -> Text {
   write_bytes(connection, text, 1s).bytes().utf8_lossy()
 }
 
 // Sends one command on a connection of its own, and returns the reply without any events.
-fn ask(command: Str) -> Text {
+pub fn ask(command: Str) -> Text {
   received = send(command, "{command}\n")
   close(command)
   received.lines().filter(line => not line.starts_with("event ")).join("\n")
@@ -53,9 +53,9 @@ fn make_moves(commands: [Str]) {
   for command in commands { expect ask(command).starts_with("ok manifold=") }
 }
 
-type Stop = kill | power_loss | shutdown
+pub type Stop = kill | power_loss | shutdown
 
-fn restart_after(stop: Stop) {
+pub fn restart_after(stop: Stop) {
   match stop {
     :kill => kill()
     :power_loss => power_loss()
@@ -78,7 +78,7 @@ fn run_until(name: Str, step: Str) {
 }
 
 // Starts a recipe with these steps, and gives it time to reach its wait or its end.
-fn run_recipe(name: Str, steps: Str) {
+pub fn run_recipe(name: Str, steps: Str) {
   write_file("recipes/{name}.recipe", steps)
   start_recipe(name)
   wait(2s)
@@ -1079,225 +1079,4 @@ test "the longest name and the largest file make a recipe, and a longer name doe
     expect ask("load {name}") == "ok ready {name}"
     expect ask("load {name}a").starts_with("error syntax: a recipe's name is")
   })
-}
-
-// A plain version of README.md's panel, which shares no code with the controller.
-type Model {
-  open: Set<Text> = Set(),
-  settings: Map<Text, Int> = Map(),
-  manifold: Int = 101,
-  partials: Map<Text, Int> = Map.of_pairs([("nitrogen", 101_000_000)]),
-}
-
-const gases: List<Text> = ["oxygen", "nitrous", "methane", "hydrogen", "nitrogen", "argon"]
-const valve_names: List<Text> = gases + ["vent", "vacuum"]
-
-fn Model.setting(self, gas: Str) -> Int { @settings.get(gas) else 0 }
-
-fn Model.partial(self, gas: Str) -> Int { @partials.get(gas) else 0 }
-
-fn Model.share(self, gas: Str) -> Int {
-  if @manifold == 0 { return 0 }
-  @partial(gas) / @manifold + if 2 * (@partial(gas) % @manifold) >= @manifold { 1 } else { 0 }
-}
-
-fn Model.can_sweep(self, gas: Str) -> Bool {
-  is_pumped = @open.has("vacuum") and @setting(gas) > 0
-  is_vented = @open.has("vent") and @setting(gas) > 101
-  @open.has(gas) and (is_pumped or is_vented)
-}
-
-// `moved` is the valve or the regulator that was just moved.
-fn Model.settle(edit self, moved: Str) {
-  earlier = @manifold
-  @settle_pressure()
-  sweepers = gases.filter(gas => @can_sweep(gas)).sorted_by(gas => -@setting(gas))
-  if sweepers.first() is some(gas) {
-    @partials = Map.of_pairs([(gas, @manifold * 1_000_000)])
-  } else if @manifold > earlier {
-    @partials[moved] = @partial(moved) + (@manifold - earlier) * 1_000_000
-  } else if @manifold < earlier {
-    by_plenty = gases.sorted_by(gas => -@partial(gas))
-    var left = @manifold * 1_000_000
-    for gas in by_plenty[1..] {
-      @partials[gas] = @partial(gas) * @manifold / earlier
-      left -= @partial(gas)
-    }
-
-    @partials[by_plenty[0]] = left
-  }
-}
-
-fn Model.settle_pressure(edit self) {
-  if @open.has("vent") and @manifold > 101 { @manifold = 101 }
-  if @open.has("vacuum") { @manifold = 0 }
-  for gas in gases {
-    if @open.has(gas) and @setting(gas) > @manifold { @manifold = @setting(gas) }
-  }
-}
-
-fn Model.is_safe(self) -> Bool {
-  is_mixing = @open.has_any(Set.of(gases[0..2])) and @open.has_any(Set.of(gases[2..4]))
-  not is_mixing and @manifold <= 1000
-}
-
-fn Model.can_let_in(self, gas: Str) -> Bool {
-  match gas {
-    "oxygen" | "nitrous" => @share("methane") + @share("hydrogen") <= 40_000
-    "methane" | "hydrogen" => @share("oxygen") + @share("nitrous") <= 10_000
-    else => true
-  }
-}
-
-// The replies to `valves`, `pressures` and `blend`.
-fn Model.readings(self) -> Text {
-  positions = valve_names.map(name => "{name}={if @open.has(name) { "open" } else { "closed" }}")
-  settings = gases.map(gas => "{gas}={@setting(gas)}")
-  shares = gases.map(gas => "{gas}={@share(gas)}")
-  "ok {positions.join(" ")}\nok manifold={@manifold} {settings.join(" ")}\n"
-    + "ok manifold={@manifold} {shares.join(" ")}\n"
-}
-
-table Setting | kpa: Int {
-  off         | 0
-  trace       | 4
-  low         | 50
-  vented      | 101
-  sweeping    | 102
-  middle      | 400
-  rated       | 1000
-  over        | 1001
-  highest     | 20_000
-}
-
-type GasIndex = Int where 0 <= it < 6
-type ValveIndex = Int where 0 <= it < 8
-type Act = open(ValveIndex) | close(ValveIndex) | set(GasIndex, Setting) | restart(Stop) | abort
-type Acts = List<Act> where it.size <= 30
-
-// Makes a move on the model, without asking whether it's safe, and returns the command for it.
-fn Model.make(edit self, act: Act) -> Text {
-  match act {
-    :open(i) => {
-      _ = @open.add(valve_names[i])
-      "open {valve_names[i]}"
-    }
-    :close(i) => {
-      _ = @open.swap_remove(valve_names[i])
-      "close {valve_names[i]}"
-    }
-    :set(i, setting) => {
-      @settings[gases[i]] = setting.kpa
-      "set {gases[i]} {setting.kpa}"
-    }
-    :restart(_) | :abort => panic("only a move is made")
-  }
-}
-
-fn Model.abort(edit self) {
-  for gas in gases {
-    if @open.swap_remove(gas) { @settle(gas) }
-  }
-}
-
-fn expect_agreement_with_model(acts: [Act]) {
-  with_server(() => {
-    var model = Model {}
-    for act in acts {
-      if act is :restart(stop) {
-        restart_after(stop)
-      } else if act is :abort {
-        run_recipe("idle", "wait 600")
-        expect ask("abort") == "ok ready idle"
-        model.abort()
-      } else {
-        var next = copy model
-        command = next.make(act)
-        reply = ask(command)
-        moved = command.words().list()[1]
-        next.settle(moved)
-        is_turned_up = model.open.has(moved) and next.setting(moved) > model.setting(moved)
-        is_let_in = act is :open(_) or is_turned_up
-        if next.is_safe() and (not is_let_in or model.can_let_in(moved)) {
-          expect reply == "ok manifold={next.manifold}"
-          model = next
-        } else {
-          expect reply.starts_with("error interlock: ")
-        }
-      }
-
-      expect send("gauges", "valves\npressures\nblend\n") == model.readings()
-      close("gauges")
-    }
-  })
-}
-
-test "through moves and restarts, the replies agree with a plain model" (acts: Acts) {
-  expect_agreement_with_model(acts)
-}
-
-// Generated moves seldom leave much gas in the manifold, so these are made of whole fills.
-type Fills = List<(ValveIndex, Setting, Bool)> where it.size <= 12
-
-fn acts_for(fills: Fills) -> List<Act> {
-  var acts = List<Act>()
-  for (valve, setting, is_left_open) in fills {
-    if GasIndex.of(valve) is some(gas) { acts.push(:set(gas, setting)) }
-    acts.push(:open(valve))
-    if not is_left_open { acts.push(:close(valve)) }
-  }
-
-  acts
-}
-
-test "through fills and ventings, the replies agree with a plain model" (fills: Fills) {
-  expect_agreement_with_model(acts_for(fills) + [:open(6), :restart(:kill)])
-}
-
-test "whatever is open, an abort ends as closing each open line by hand would" (fills: Fills) {
-  left_open = acts_for(fills).filter(act => act is not :close(_))
-  expect_agreement_with_model(left_open + [:abort, :restart(:kill)])
-}
-
-test "whatever the recipe and the panel, an undisturbed run ends as its preview said" (
-  by_hand: Fills,
-  steps: Fills,
-) {
-  with_server(() => {
-    var model = Model {}
-    for act in acts_for(by_hand) { _ = ask(model.make(act)) }
-
-    var text = "wait 1\n"
-    for act in acts_for(steps) { text.add("{model.make(act)}\n") }
-
-    write_file("recipes/any.recipe", text)
-    _ = ask("load any")
-    preview = ask("preview")
-    _ = ask("start")
-    wait(30s)
-    status = ask("status")
-    if status == "ok finished any" {
-      expect preview == ask("blend").replace("ok ", "ok finishes any ")
-    } else {
-      expect preview == status.replace("ok held ", "ok holds ")
-    }
-  })
-}
-
-test "every line is read back as it was left, after a restart" {
-  line = each(0..6)
-  expect_agreement_with_model([
-    :set(line, :highest),
-    :open(line),
-    :restart(:kill),
-    :set(line, :rated),
-    :open(line),
-    :set(line, :low),
-    :restart(:power_loss),
-    :open(6),
-    :open(7),
-    :restart(:shutdown),
-    :abort,
-    :restart(:kill),
-  ])
 }
