@@ -1,5 +1,4 @@
 // These tests run the real main on a simulated network, disk and clock.
-import codec
 import server/scenarios {
   checkpoint, close, kill, main_host, power_loss, send_sigterm, set_disk_fault, start, wait,
   write_bytes, write_file,
@@ -20,9 +19,9 @@ const top_up = """
   close argon
   """
 
-const top_up_wait = "step 3/4 (wait 60)"  // The argon is open by then.
+pub const top_up_wait = "step 3/4 (wait 60)"  // The argon is open by then.
 
-const flow = "set hydrogen 300\nopen vent\nopen hydrogen\nwait 600\nclose hydrogen"
+pub const flow = "set hydrogen 300\nopen vent\nopen hydrogen\nwait 600\nclose hydrogen"
 
 pub fn with_server(scene: fn()) {
   files: [(Str, [u8])] = [
@@ -45,11 +44,11 @@ pub fn ask(command: Str) -> Text {
   received.lines().filter(line => not line.starts_with("event ")).join("\n")
 }
 
-fn open_valves() -> List<Text> {
+pub fn open_valves() -> List<Text> {
   ask("valves").words().filter_map(word => copy (try word.strip_suffix("=open")))
 }
 
-fn make_moves(commands: [Str]) {
+pub fn make_moves(commands: [Str]) {
   for command in commands { expect ask(command).starts_with("ok manifold=") }
 }
 
@@ -65,13 +64,13 @@ pub fn restart_after(stop: Stop) {
   start([])
 }
 
-fn start_recipe(name: Str) {
+pub fn start_recipe(name: Str) {
   expect ask("load {name}") == "ok ready {name}"
   expect ask("start").starts_with("ok running {name} step 1/")
 }
 
 // Starts a recipe, and returns 2 s later, when it has to be running this step.
-fn run_until(name: Str, step: Str) {
+pub fn run_until(name: Str, step: Str) {
   start_recipe(name)
   wait(2s)
   expect ask("status") == "ok running {name} {step}"
@@ -84,7 +83,7 @@ pub fn run_recipe(name: Str, steps: Str) {
   wait(2s)
 }
 
-fn too_much_fuel(ppm: Int) -> Text {
+pub fn too_much_fuel(ppm: Int) -> Text {
   "oxygen would meet {ppm} ppm of fuel, over its limit of 40000"
 }
 
@@ -207,205 +206,12 @@ test "a journal that has lost its end doesn't reopen a valve that was closed" {
   })
 }
 
-// These two are journal.0 in base64, as written by the controller from before it knew the blend.
-// Here `open vacuum`, `close vacuum`, `set hydrogen 660`, `open hydrogen`, `close hydrogen`,
-// `set oxygen 900` and `open oxygen` were made by hand.
-const old_hand_moves = """
-  CjIxODQyMTM0OTYgMSAKCjE0NTUxMDYwMzEgMTUgwXnWwZcXwPgBCgo5Njk4ODEzNjggNDAgwXnWwegcwPgBCgo0MDkxMTAy
-  NDAyIDY0IMF51sIkwcAQpBmUAgoKMTEyODg2MjAwNyA5MiDBedbBlxfAEKQKCjQwOTc0MDAxNTIgMTE3IMF51sHoHMAQpAoK
-  MjQxNTQxMDgxNyAxNDMgwXnWwiTBwJ/hGYQDCgoyNzAwMDY4OTU1IDE3MiDBedbBlxfAn+EKCjE3MTc1OTA1NDIgPTE5OAo=
-  """
-
-// Here a recipe was started on 660 kPa of hydrogen and nitrogen. Its first and third steps opened
-// the oxygen, and it was killed in its fifth. It has a condition of each kind that there was.
-const old_recipe_run = """
-  CjIxODQyMTM0OTYgMSAKCjI0OTMxNTg1MTQgMTUgwXnWwiTBwBCkGZQCCgoyOTM0NzQ4NTM1IDQzIMF51sGXF8AQpAoKMjI2
-  MzA0MTg2NSA2OCDBedbB6BzAEKQKCjI1NjY1MjMwNTEgOTMgwXnWwiTBwJ/hGYQDCgoxMDgzNzg4OTYyIDEyMSDB7r+C3zAB
-  nUNvbGSmAldQm+pjwgzLwBfdGZQCwpk5wV22wJ/hGYQDwSu7wEnHwV8YwZcXwJ/hYcGXF8Cf4cFfGMHoHMCf4WDBXxjBlxfA
-  n+FgwV8YwegcwJ/hYMGOxQFgwV8YwZcXwJ/hCgoxMjYwNDI0NjQ0IDI0NCDA9GEKCjQyNjkxMDA0NDAgMjY0IMJL3QDBXxjB
-  lxfAn+EKCjg2NTUwMjI0MiAyOTQgwkvdAcFfGMHoHMCf4QoKMzM0ODE4MzM5MyAzMjMgwkvdAsFfGMGXF8Cf4QoKMjIwNzc2
-  ODU3MiAzNTMgwkvdA8FfGMHoHMCf4QoKMjczNzA2MDY4NyA9MzgzCg==
-  """
-
-fn start_from_old_journal(encoded: Str, records: Int) {
-  kill()
-  contents = codec.from_base64(encoded.replace("\n", "")) else panic("it's base64")
-  write_file("data/journal.0", contents + List.filled(69_632 - contents.size, u8(0)))
-  write_file("data/journal.1", "\n{"-".repeat(62)}\n")
-  write_file("data/journal.count", "{records}\n")
-  start([])
-}
-
-test "an old journal that put oxygen on hydrogen opens, with the blend that its moves left" {
-  with_server(() => {
-    start_from_old_journal(old_hand_moves, 7)
-    expect open_valves() == ["oxygen"]
-    expect ask("blend")
-      == "ok manifold=900 oxygen=266667 nitrous=0 methane=0 hydrogen=733333 nitrogen=0 argon=0"
-
-    refused = "error interlock: {too_much_fuel(733_333)}"
-    expect ask("set oxygen 1000") == refused
-    make_moves(["set oxygen 800", "close oxygen"])
-    expect ask("open oxygen") == refused
-
-    restart_after(:kill)
-    expect open_valves() == []
-    expect ask("open oxygen") == refused
-  })
-}
-
-test "an old journal whose recipe put oxygen on hydrogen opens, at the same step" {
-  with_server(() => {
-    start_from_old_journal(old_recipe_run, 10)
-    expect ask("status") == "ok interrupted old step 5/6 (wait 1)"
-    expect open_valves() == []
-    expect ask("pressures")
-      == "ok manifold=900 oxygen=900 nitrous=0 methane=0 hydrogen=660 nitrogen=0 argon=0"
-
-    expect ask("resume").starts_with("ok running")
-    wait(2s)
-    expect ask("status") == "ok held old step 6/6 (open oxygen): {too_much_fuel(621_111)}"
-  })
-}
-
-// This one is from before `abort` shut the gas off. A recipe opened the vent and 300 kPa of
-// hydrogen, and was aborted. After `close vent` and `set hydrogen 500`, another was started and
-// aborted. Its one step is `wait 600 when hydrogen open`.
-const old_aborts = """
-  CjIxODQyMTM0OTYgMSAKCjgyMzk5MTIwOCAxNSDB7r+C3zABnURmbG93pQJXUJvqYMFfGMIkwcAQpBksAWDBXxjBlxfAScdg
-  wV8YwZcXwBCkYMGOxRlYAmDBXxjB6BzAEKQKCjQxMzk5MTg2NzYgOTkgwPRhCgoxMTA3ODQwNTIyIDExOCDCS90AwV8YwiTB
-  wBCkGSwBCgoxODUyNjg0NDUxIDE1MSDCS90BwV8YwZcXwEnHCgozMDc2ODMzMzYzIDE4MSDCS90CwV8YwZcXwBCkCgoxOTU1
-  NDAxMTIxIDIxMSDA0m8KCjIyNTMyNjU2MzAgMjMxIMF51sHoHMBJxwoKNDI2ODY5OTg1NSAyNTcgwXnWwiTBwBCkGfQBCgo5
-  MTkwMTE2MTUgMjg2IMHuv4LfMAGdRHNvYWuhAldQm+phwZcXwBCkwY7FGVgCCgoyNzc1MjExNDI1IDMzNCDA9GEKCjE5ODI4
-  NDI2MjYgMzU0IMDSbwoKMjQyNTgzNjg4OSA9Mzc0Cg==
-  """
-
-test "an old journal's aborts close nothing, so what followed them is replayed as it happened" {
-  with_server(() => {
-    start_from_old_journal(old_aborts, 11)
-    expect ask("status") == "ok ready soak"
-    expect open_valves() == ["hydrogen"]
-    expect ask("blend")
-      == "ok manifold=500 oxygen=0 nitrous=0 methane=0 hydrogen=1000000 nitrogen=0 argon=0"
-  })
-}
-
-test "a move that can't be journaled isn't made" {
-  with_server(() => {
-    set_disk_fault(each(:full, :error))
-    expect ask("open argon").starts_with("error journal")
-    expect open_valves() == []
-
-    set_disk_fault(:ok)
-    wait(2s)
-    restart_after(:kill)
-    expect open_valves() == []
-    expect ask("open argon") == "ok manifold=101"
-  })
-}
-
-// The disk makes this many more changes, and then fails every one until it's mended.
-fn fail_disk_after(working_changes: Size) {
-  main_host().edit_disk((edit disk) => {
-    disk.failing_changes = [working_changes] + List.filled(1000, 0)
-  })
-}
-
-// The disk takes the next record, but won't sync it or let it be removed. The journal has to have a
-// record already, since its first takes more than one write.
-fn strand_next_record() { fail_disk_after(1) }
-
-fn mend_disk() {
-  main_host().edit_disk((edit disk) => disk.failing_changes.clear())
-}
-
-// The controller is killed first, so it has no chance to remove a failed write's record.
-fn restart_on_mended_disk() {
-  kill()
-  set_disk_fault(:ok)
-  mend_disk()
-  start([])
-}
-
-const unsure =
-  "error journal-unsure: nothing was done, but a restart before the disk recovers may do it"
-
-test "a technician is warned of a refused move that a restart may make" {
-  with_server(() => {
-    _ = ask("close vent")
-    strand_next_record()
-    expect ask("open argon") == unsure
-    expect open_valves() == []
-
-    restart_on_mended_disk()
-    expect open_valves() == ["argon"]
-  })
-}
-
-test "a refused move's record is removed within a second of the disk's recovery" {
-  with_server(() => {
-    if each(false, true) { run_until("top-up", top_up_wait) } else { _ = ask("close vent") }
-    strand_next_record()
-    expect ask("open nitrogen") == unsure
-    wait(each(0s, 40s))
-
-    // No command follows, since one would wake the event loop.
-    mend_disk()
-    wait(1100ms)
-    restart_after(each(Stop.kill, Stop.power_loss))
-    expect not open_valves().has("nitrogen")
-  })
-}
-
-test "a refused move's record is removed by the next move, or by a shutdown" {
-  with_server(() => {
-    _ = ask("close vent")
-    strand_next_record()
-    expect ask("open oxygen") == unsure
-    mend_disk()
-    if each(false, true) {
-      expect ask("open methane") == "ok manifold=101"
-      restart_after(:kill)
-      expect open_valves() == ["methane"]
-    } else {
-      restart_after(:shutdown)
-      expect open_valves() == []
-    }
-  })
-}
-
-test "a move that a full disk refused is said to be gone, and is" {
-  with_server(() => {
-    set_disk_fault(:full)
-    expect ask("open argon") == "error journal: it couldn't be written, so nothing was done"
-
-    restart_on_mended_disk()
-    expect open_valves() == []
-  })
-}
-
 test "of an oxidizer and a fuel that are asked for at once, just one opens" {
   with_server(() => {
     valves = ["oxygen", "methane"]
     replies = simulate(only: [], () => tasks.map(valves, valve => ask("open {valve}")))
     expect replies.count(reply => reply.starts_with("error interlock")) == 1
     expect open_valves() == [if replies[0].starts_with("ok") { "oxygen" } else { "methane" }]
-  })
-}
-
-test "whatever fails, a move that was confirmed is kept" {
-  with_server(() => {
-    valves = ["argon", "nitrogen"]
-    replies = simulate(() => valves.map(valve => ask("open {valve}")))
-    expect ask("open vent").starts_with("ok")
-    before = open_valves()
-    for i, valve in valves {
-      if replies[i].starts_with("ok") { expect before.has(valve) }
-      if replies[i].starts_with("error journal:") { expect not before.has(valve) }
-    }
-
-    restart_after(:power_loss)
-    expect open_valves() == before
   })
 }
 
@@ -680,16 +486,6 @@ test "`blend` and `preview` don't disturb a running recipe, and work while the d
   })
 }
 
-test "a preview leaves out a move that couldn't be journaled" {
-  with_server(() => {
-    _ = ask("load top-up")
-    before = [ask("blend"), ask("preview")]
-    strand_next_record()
-    expect ask("open vacuum") == unsure
-    expect [ask("blend"), ask("preview")] == before
-  })
-}
-
 test "a recipe that can't be loaded says why, and can't be started" {
   with_server(() => {
     write_file("recipes/typo.recipe", "\u{feff}open argon\nset vent 3\n")
@@ -893,37 +689,6 @@ test "finishing closes nothing, and nor does an abort with no recipe underway" {
   })
 }
 
-test "whenever the disk begins to fail, an abort is done whole or not at all, as its reply says" {
-  with_server(() => {
-    make_moves(["open nitrous", "open nitrogen", "open vent"])
-    run_recipe("idle", "wait 600")
-    fail_disk_after(each(0..8))
-    reply = ask("abort")
-    is_done = reply == "ok ready idle"
-    left_on: List<Text> = ["nitrous", "nitrogen", "vent"]
-    expect is_done or reply.starts_with("error journal")
-    expect open_valves() == if is_done { ["vent"] } else { left_on }
-
-    restart_on_mended_disk()
-    is_aborted = ask("status") == "ok ready idle"
-    expect is_aborted == is_done or reply == unsure
-    expect open_valves() == if is_aborted { ["vent"] } else { left_on }
-  })
-}
-
-test "whatever fails during an abort, the gas is off exactly if the recipe was given up" {
-  with_server(() => {
-    make_moves(["open nitrogen"])
-    run_recipe("flow", flow)
-    reply = simulate(() => ask("abort"))
-    restart_after(:power_loss)
-    is_aborted = ask("status") == "ok ready flow"
-    if reply.starts_with("ok") { expect is_aborted }
-    if reply.starts_with("error journal:") { expect not is_aborted }
-    expect open_valves() == if is_aborted { ["vent"] } else { ["hydrogen", "nitrogen", "vent"] }
-  })
-}
-
 test "of two technicians who abort at once, just one does, and both then find the gas off" {
   with_server(() => {
     run_recipe("flow", flow)
@@ -932,94 +697,6 @@ test "of two technicians who abort at once, just one does, and both then find th
     expect heard.count(lines => lines.contains("ok ready flow")) == 1
     expect heard.count(lines => lines.contains("error not-underway")) == 1
     expect heard.all(lines => lines.contains(all_closed.replace("vent=closed", "vent=open")))
-  })
-}
-
-test "a recipe stalls when the journal can't be written, and can still be stopped" {
-  with_server(() => {
-    run_until("top-up", top_up_wait)
-    set_disk_fault(each(:full, :error))
-    expect ask("pause").starts_with("ok paused")
-    expect ask("resume").starts_with("ok running")
-    expect ask("abort").starts_with("error journal")
-    expect ask("status").starts_with("ok paused")
-    expect open_valves() == ["argon"]
-
-    expect ask("resume").starts_with("ok running")
-    wait(62s)
-    set_disk_fault(:ok)
-    wait(5s)
-    expect ask("status") == "ok stalled top-up step 3/4 (wait 60)"
-    expect ask("resume").starts_with("ok running")
-  })
-}
-
-test "an abort shuts off a stalled recipe's gas, once the disk has recovered" {
-  with_server(() => {
-    run_until("top-up", top_up_wait)
-    set_disk_fault(:full)
-    wait(62s)
-    set_disk_fault(:ok)
-    expect ask("status") == "ok stalled top-up step 3/4 (wait 60)"
-    expect ask("abort") == "ok ready top-up"
-    expect open_valves() == []
-  })
-}
-
-const restart_warning = "; a restart before the disk recovers may carry out what failed"
-
-test "a technician is warned of a stalled step that a restart may make" {
-  with_server(() => {
-    start_recipe("top-up")
-    wait(600ms)
-    strand_next_record()
-    wait(1s)
-    expect send("ann", "") == "event stalled top-up step 2/4 (open argon){restart_warning}\n"
-
-    mend_disk()
-    wait(1100ms)
-    expect ask("status") == "ok stalled top-up step 2/4 (open argon)"
-  })
-}
-
-test "whenever the disk begins to fail, a restart moves nothing unless the status warned of it" {
-  with_server(() => {
-    if each(false, true) { start_recipe("top-up") } else { _ = ask("close vent") }
-    fail_disk_after(each(0..12))
-    wait(2s)
-    _ = ask("open nitrogen")
-    was_warned = ask("status").ends_with(restart_warning)
-    before = [ask("valves"), ask("pressures")]
-
-    restart_on_mended_disk()
-    expect was_warned or [ask("valves"), ask("pressures")] == before
-  })
-}
-
-test "a step that stalled is made just once, even if a restart finds its record" {
-  with_server(() => {
-    start_recipe("top-up")
-    wait(600ms)
-    strand_next_record()
-    wait(1s)
-    expect ask("status") == "ok stalled top-up step 2/4 (open argon){restart_warning}"
-    expect open_valves() == []
-
-    restart_on_mended_disk()
-    expect ask("status") == "ok interrupted top-up step 3/4 (wait 60)"
-    expect open_valves() == ["argon"]
-  })
-}
-
-test "whatever fails during a recipe, it can be resumed to the right end" {
-  with_server(() => {
-    start_recipe("methane-in-air")
-    simulate(() => wait(13s))
-    _ = ask("resume")
-    wait(13s)
-    expect ask("status") == "ok finished methane-in-air"
-    expect ask("pressures").starts_with("ok manifold=1000 ")
-    expect open_valves() == []
   })
 }
 
