@@ -10,7 +10,7 @@ with scenarios
 const all_closed = "ok oxygen=closed nitrous=closed methane=closed hydrogen=closed "
   + "nitrogen=closed argon=closed vent=closed vacuum=closed"
 
-const no_blend = "manifold=0 oxygen=0 nitrous=0 methane=0 hydrogen=0 nitrogen=0 argon=0"
+pub const no_blend = "manifold=0 oxygen=0 nitrous=0 methane=0 hydrogen=0 nitrogen=0 argon=0"
 
 const top_up = """
   set argon 300
@@ -215,369 +215,6 @@ test "of an oxidizer and a fuel that are asked for at once, just one opens" {
   })
 }
 
-// Resumes the recipe, and returns the status once it has had time to end.
-fn status_after_resume() -> Text {
-  expect ask("resume").starts_with("ok running")
-  wait(20s)
-  ask("status")
-}
-
-test "the sample recipes run to their ends" {
-  with_server(() => {
-    for (name, pressure) in [("methane-in-air", 1000), ("purge", 101)] {
-      start_recipe(name)
-      wait(20s)
-      expect ask("status") == "ok finished {name}"
-      expect ask("pressures").starts_with("ok manifold={pressure} ")
-      expect open_valves() == []
-    }
-  })
-}
-
-test "the blend follows a recipe, a venting and a top-up, and comes back after a restart" {
-  with_server(() => {
-    expect ask("blend") == "ok {pure_nitrogen}"
-    start_recipe("methane-in-air")
-    wait(20s)
-    expect ask("blend") == "ok {methane_in_air_blend}"
-    expect ask("open methane")
-      == "error interlock: methane would meet 210000 ppm of oxidizer, over its limit of 10000"
-
-    make_moves(["open vent", "close vent"])
-    expect ask("blend") == "ok {methane_in_air_blend.replace("manifold=1000", "manifold=101")}"
-
-    make_moves(["open nitrogen", "close nitrogen"])
-    diluted =
-      "ok manifold=790 oxygen=26848 nitrous=0 methane=2557 hydrogen=0 nitrogen=970595 argon=0"
-    expect ask("blend") == diluted
-    restart_after(each(Stop.all))
-    expect ask("blend") == diluted
-
-    make_moves(["open vacuum", "close vacuum"])
-    expect ask("blend") == "ok {no_blend}"
-  })
-}
-
-// Kills the controller once methane-in-air has let its methane in, and swaps that for hydrogen.
-fn swap_methane_for_hydrogen() {
-  start_recipe("methane-in-air")
-  wait(8700ms)
-  restart_after(:kill)
-  expect ask("status") == "ok interrupted methane-in-air step 9/13 (open nitrogen)"
-  make_moves(["open vacuum", "close vacuum", "set hydrogen 20", "open hydrogen", "close hydrogen"])
-}
-
-const needs_methane = "needs blend methane >= 1000000, but it is 0"
-
-test "methane-in-air doesn't go on with hydrogen in place of its methane" {
-  with_server(() => {
-    swap_methane_for_hydrogen()
-    expect ask("preview") == "ok holds methane-in-air step 9/13 (open nitrogen): {needs_methane}"
-    for _ in 0..3 {
-      expect ask("resume") == "error interlock: step 9: {needs_methane}"
-      wait(20s)
-      expect open_valves() == []
-      expect ask("blend").starts_with("ok manifold=20 oxygen=0 ")
-    }
-  })
-}
-
-test "methane-in-air doesn't start with a line left open" {
-  with_server(() => {
-    (gas, settings) = each(
-      ("oxygen", "oxygen=150 nitrous=0 methane=0 hydrogen=0 nitrogen=0 argon=0"),
-      ("methane", "oxygen=0 nitrous=0 methane=150 hydrogen=0 nitrogen=0 argon=0"),
-      ("nitrogen", "oxygen=0 nitrous=0 methane=0 hydrogen=0 nitrogen=150 argon=0"),
-    )
-    make_moves(["set {gas} 150", "open {gas}"])
-    _ = ask("load methane-in-air")
-    expect ask("start") == "error interlock: step 1: needs {gas} closed, but it is open"
-
-    wait(20s)
-    expect ask("pressures") == "ok manifold=150 {settings}"
-    expect open_valves() == [gas]
-
-    make_moves(["close {gas}"])
-    expect ask("preview") == "ok finishes methane-in-air {methane_in_air_blend}"
-  })
-}
-
-test "methane-in-air waits for a line that was opened partway to be closed" {
-  with_server(() => {
-    start_recipe("methane-in-air")
-    wait(400ms)
-    make_moves(["open oxygen"])
-    expect status_after_resume()
-      == "ok held methane-in-air step 3/13 (set oxygen 1000): needs oxygen closed, but it is open"
-    expect ask("pressures").starts_with("ok manifold=101 oxygen=0 ")
-    expect open_valves() == ["oxygen"]
-
-    make_moves(["close oxygen"])
-    expect status_after_resume() == "ok finished methane-in-air"
-    expect ask("blend") == "ok {methane_in_air_blend}"
-  })
-}
-
-test "a purge doesn't run with the vacuum open" {
-  with_server(() => {
-    _ = ask("open vacuum")
-    start_recipe("purge")
-    wait(20s)
-    expect ask("status")
-      == "ok held purge step 2/7 (open vent): needs vacuum closed, but it is open"
-  })
-}
-
-const purge_wait = "step 4/7 (wait 10)"
-
-test "a purge doesn't finish on hydrogen that was let in during its wait" {
-  with_server(() => {
-    run_until("purge", purge_wait)
-    restart_after(:kill)
-    make_moves(["set hydrogen 400", "open hydrogen"])
-    expect status_after_resume().starts_with("ok held purge ")
-
-    make_moves(["close hydrogen"])
-    expect status_after_resume()
-      == "ok held purge step 7/7 (wait 0): needs blend nitrogen >= 1000000, but it is 0"
-    expect open_valves() == []
-
-    make_moves(["open vent", "open nitrogen", "close nitrogen", "close vent"])
-    expect status_after_resume() == "ok finished purge"
-    expect ask("blend") == "ok {pure_nitrogen}"
-  })
-}
-
-test "a purge doesn't finish with the vacuum open" {
-  with_server(() => {
-    run_until("purge", purge_wait)
-    make_moves(["open vacuum"])
-    expect status_after_resume()
-      == "ok held purge step 7/7 (wait 0): needs vacuum closed, but it is open"
-    expect open_valves() == ["vacuum"]
-  })
-}
-
-test "a purge flushes hydrogen out, unless its nitrogen has been turned off" {
-  with_server(() => {
-    make_moves(["set hydrogen 400", "open hydrogen", "close hydrogen"])
-    _ = ask("load purge")
-    expect ask("preview") == "ok finishes purge {pure_nitrogen}"
-
-    _ = ask("start")
-    wait(500ms)
-    if each(false, true) {
-      expect ask("pause").ends_with("(open vent)")
-      make_moves(["set nitrogen 0"])
-      expect status_after_resume()
-        == "ok held purge step 3/7 (open nitrogen): needs nitrogen >= 102, but it is 0"
-      make_moves(["set nitrogen 102"])
-    }
-
-    expect status_after_resume() == "ok finished purge"
-    expect ask("blend") == "ok {pure_nitrogen}"
-  })
-}
-
-test "a wait takes its whole time, and nothing replaces the recipe meanwhile" {
-  with_server(() => {
-    start_recipe("top-up")
-    expect ask("load purge") == "error underway: finish or abort the recipe first"
-    expect ask("start") == "error underway: finish or abort the recipe first"
-    wait(60s)
-    expect ask("status") == "ok running top-up step 3/4 (wait 60)"
-    wait(2s)
-    expect ask("status") == "ok finished top-up"
-  })
-}
-
-test "a recipe holds at a step whose interlock fails" {
-  with_server(() => {
-    _ = ask("open vent")
-    start_recipe("top-up")
-    wait(5s)
-    expect ask("status")
-      == "ok held top-up step 2/4 (open argon): needs vent closed, but it is open"
-    expect open_valves() == ["vent"]
-  })
-}
-
-const top = "set argon 202\nopen argon\nclose argon\nwait 1 when blend argon >= 600000"
-
-test "a recipe holds for a blend, across a restart, until it's corrected" {
-  with_server(() => {
-    write_file("recipes/top.recipe", top)
-    _ = send("ann", "load top\nstart\n")
-    wait(2s)
-    place = "top step 4/4 (wait 1): needs blend argon >= 600000, but it is 500000"
-    expect send("ann", "") == "event held {place}\n"
-
-    restart_after(:kill)
-    expect ask("status") == "ok interrupted {place}"
-    make_moves(["set argon 303", "open argon", "close argon"])
-    expect ask("preview")
-      == "ok finishes top manifold=303 oxygen=0 nitrous=0 methane=0 hydrogen=0 nitrogen=333333 argon=666667"
-    expect ask("resume") == "ok running top step 4/4 (wait 1)"
-  })
-}
-
-test "a bad condition on the blend makes a recipe unloadable" {
-  with_server(() => {
-    for condition in ["vent <= 5", "manifold <= 5", "argon <= 1000001"] {
-      write_file("recipes/bad.recipe", "wait 1 when blend {condition}")
-      expect ask("load bad").starts_with("error recipe: bad.recipe: line 1: ")
-    }
-  })
-}
-
-test "a preview gives the final blend, and changes nothing" {
-  with_server(() => {
-    expect ask("preview") == "error no-recipe: load one first"
-    expect ask("load methane-in-air") == "ok ready methane-in-air"
-    expect ask("preview") == "ok finishes methane-in-air {methane_in_air_blend}"
-    expect ask("blend") == "ok {pure_nitrogen}"
-    expect ask("status") == "ok ready methane-in-air"
-  })
-}
-
-test "a preview names the step that would hold, with the reason that the status then gives" {
-  with_server(() => {
-    write_file(
-      "recipes/rich.recipe",
-      "set hydrogen 200\nopen hydrogen\nclose hydrogen\nopen oxygen",
-    )
-    _ = ask("load rich")
-    place = "rich step 4/4 (open oxygen): {too_much_fuel(495_000)}"
-    expect ask("preview") == "ok holds {place}"
-
-    _ = ask("start")
-    wait(3s)
-    expect ask("status") == "ok held {place}"
-    expect ask("resume") == "error interlock: step 4: {too_much_fuel(495_000)}"
-
-    make_moves(["open vacuum"])
-    expect ask("preview") == "ok finishes rich {no_blend}"
-    expect ask("resume") == "ok running rich step 4/4 (open oxygen)"
-    wait(1s)
-    expect ask("status") == "ok finished rich"
-
-    // Once it has finished, the preview is from the top again.
-    expect ask("preview")
-      == "ok holds rich step 2/4 (open hydrogen): oxidizer oxygen and fuel hydrogen would be open together"
-  })
-}
-
-test "`blend` and `preview` don't disturb a running recipe, and work while the disk is failing" {
-  with_server(() => {
-    run_until("top-up", top_up_wait)
-    wait(50s)
-    if each(false, true) {
-      set_disk_fault(each(:full, :error))
-      expect ask("open vacuum").starts_with("error journal")
-    }
-
-    topped_up = "manifold=300 oxygen=0 nitrous=0 methane=0 hydrogen=0 nitrogen=336667 argon=663333"
-    expect ask("blend") == "ok {topped_up}"
-    expect ask("preview") == "ok finishes top-up {topped_up}"
-
-    set_disk_fault(:ok)
-    wait(10s)
-    expect ask("status") == "ok finished top-up"
-  })
-}
-
-test "a recipe that can't be loaded says why, and can't be started" {
-  with_server(() => {
-    write_file("recipes/typo.recipe", "\u{feff}open argon\nset vent 3\n")
-    write_file("recipes/huge.recipe", "#".repeat((1 << 20) + 1))
-    expect ask("load typo") == "error recipe: typo.recipe: line 2: vent has no regulator"
-    expect ask("load absent") == "error recipe: absent.recipe: no such file or folder"
-    expect ask("load huge").starts_with("error recipe: huge.recipe: ")
-    expect ask("load ../data/journal").starts_with("error syntax: a recipe's name is")
-    expect ask("status") == "ok empty"
-    expect ask("start") == "error no-recipe: load one first"
-  })
-}
-
-test "a paused recipe moves nothing, and its wait starts over when it's resumed" {
-  with_server(() => {
-    run_until("top-up", top_up_wait)
-    wait(50s)
-    expect ask("pause") == "ok paused top-up step 3/4 (wait 60)"
-    wait(5m)
-    expect open_valves() == ["argon"]
-
-    expect ask("resume") == "ok running top-up step 3/4 (wait 60)"
-    wait(59s)
-    expect ask("resume") == "ok running top-up step 3/4 (wait 60)"  // This changes nothing.
-    wait(2s)
-    expect ask("status") == "ok finished top-up"
-  })
-}
-
-test "a hand move pauses a running recipe, unless the move is refused" {
-  with_server(() => {
-    run_until("top-up", top_up_wait)
-    expect ask("set argon 5000").starts_with("error interlock")
-    expect ask("status").starts_with("ok running")
-    expect ask("close argon") == "ok manifold=300"
-    expect ask("status")
-      == "ok paused top-up step 3/4 (wait 60): needs argon open, but it is closed"
-  })
-}
-
-test "an interrupted recipe is reported, and waits to be resumed" {
-  with_server(() => {
-    run_until("top-up", top_up_wait)
-    write_file("recipes/top-up.recipe", "open oxygen")  // The run keeps the steps that it loaded.
-    since = checkpoint()
-    restart_after(each(Stop.all))
-    expect since.was_logged("interrupted top-up step 3/4 (wait 60)")
-
-    wait(5m)
-    expect ask("status") == "ok interrupted top-up step 3/4 (wait 60)"
-    expect open_valves() == ["argon"]
-
-    expect ask("resume") == "ok running top-up step 3/4 (wait 60)"
-    wait(61s)
-    expect ask("status") == "ok finished top-up"
-    expect open_valves() == []
-  })
-}
-
-test "a resume names the failing condition, and works after a hand correction" {
-  with_server(() => {
-    run_until("top-up", top_up_wait)
-    _ = ask("close argon")
-    restart_after(:power_loss)
-    expect ask("resume") == "error interlock: step 3: needs argon open, but it is closed"
-
-    _ = ask("open argon")
-    wait(5m)
-    expect ask("status") == "ok interrupted top-up step 3/4 (wait 60)"
-    expect ask("resume") == "ok running top-up step 3/4 (wait 60)"
-  })
-}
-
-test "a resume checks the regulators and the pressure that were rebuilt" {
-  with_server(() => {
-    write_file("recipes/hold.recipe", "wait 60 when manifold >= 400 and argon <= 50")
-    _ = send("ann", "set argon 400\nopen argon\nclose argon\nset argon 50\n")
-    start_recipe("hold")
-    _ = ask("set argon 51")
-    restart_after(:power_loss)
-    expect ask("resume") == "error interlock: step 1: needs argon <= 50, but it is 51"
-
-    _ = ask("set argon 50")
-    restart_after(:power_loss)
-    expect ask("resume") == "ok running hold step 1/1 (wait 60)"
-
-    _ = send("bo", "open vent\nclose vent\n")
-    restart_after(:power_loss)
-    expect ask("resume") == "error interlock: step 1: needs manifold >= 400, but it is 101"
-  })
-}
-
 test "an aborted recipe stays aborted after a crash" {
   with_server(() => {
     run_until("top-up", top_up_wait)
@@ -746,14 +383,5 @@ test "a technician may stay silent for a day" {
     expect send("ann", "status\n") == "ok empty\n"
     wait(24h, jumps: 10)
     expect send("ann", "status\n") == "ok empty\n"
-  })
-}
-
-test "the longest name and the largest file make a recipe, and a longer name doesn't" {
-  with_server(() => {
-    name = "a".repeat(64)
-    write_file("recipes/{name}.recipe", "wait 1 #".pad_end(1 << 20))
-    expect ask("load {name}") == "ok ready {name}"
-    expect ask("load {name}a").starts_with("error syntax: a recipe's name is")
   })
 }
