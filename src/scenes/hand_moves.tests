@@ -21,6 +21,35 @@ test "technicians move valves by hand, within the interlocks" {
   })
 }
 
+test "a refusal names the first oxidizer that's open, and the pressure only once none is" {
+  with_server(() => {
+    make_moves(["open nitrous", "open oxygen", "set hydrogen 2000"])
+    for oxidizer in ["oxygen", "nitrous"] {
+      expect ask("open hydrogen")
+        == "error interlock: oxidizer {oxidizer} and fuel hydrogen would be open together"
+      make_moves(["close {oxidizer}"])
+    }
+
+    expect ask("open hydrogen")
+      == "error interlock: the manifold would reach 2000 kPa, over its limit of 1000"
+  })
+}
+
+test "each share is rounded by itself, and the vent lets no air in" {
+  with_server(() => {
+    make_moves(["open vacuum", "close vacuum"])
+    for (gas, kpa) in [("nitrogen", 1), ("argon", 2), ("oxygen", 3)] {
+      make_moves(["set {gas} {kpa}", "open {gas}", "close {gas}"])
+    }
+
+    thirds =
+      "ok manifold=3 oxygen=333333 nitrous=0 methane=0 hydrogen=0 nitrogen=333333 argon=333333"
+    expect ask("blend") == thirds
+    expect ask("open vent") == "ok manifold=3"
+    expect ask("blend") == thirds
+  })
+}
+
 test "oxygen is refused until the fuel has been diluted to 4%" {
   with_server(() => {
     make_moves([
@@ -85,5 +114,23 @@ test "a journal that has lost its end doesn't reopen a valve that was closed" {
     scenarios.remove_file("data/journal.count")
     start([])
     expect open_valves() == ["methane"]
+  })
+}
+
+test "a damaged count stops the start until it's removed, and is then written afresh" {
+  with_server(() => {
+    make_moves(["open argon"])
+    send_sigterm()
+    write_file("data/journal.count", "many\n")
+
+    since = checkpoint()
+    start([])
+    expect since.exit_codes() == [4]
+    expect since.was_logged("journal.count is damaged. Remove it to start without it")
+
+    scenarios.remove_file("data/journal.count")
+    start([])
+    expect open_valves() == ["argon"]
+    expect scenarios.read_file_bytes("data/journal.count")?.utf8_lossy() == "1\n"
   })
 }

@@ -20,6 +20,18 @@ test "a recipe that can't be loaded says why, and can't be started" {
   })
 }
 
+test "a load that fails keeps the recipe that was loaded before" {
+  with_server(() => {
+    expect ask("LOAD Purge") == "ok ready purge"
+    expect ask("load absent") == "error recipe: absent.recipe: no such file or folder"
+    expect ask("load purge now")
+      == "error syntax: a recipe's name is up to 64 letters, digits, dashes and underscores"
+    expect ask("status") == "ok ready purge"
+    restart_after(:kill)
+    expect ask("status") == "ok ready purge"
+  })
+}
+
 test "a bad condition on the blend makes a recipe unloadable" {
   with_server(() => {
     for condition in ["vent <= 5", "manifold <= 5", "argon <= 1000001"] {
@@ -58,6 +70,19 @@ test "a recipe holds at a step whose interlock fails" {
     expect ask("status")
       == "ok held top-up step 2/4 (open argon): needs vent closed, but it is open"
     expect open_valves() == ["vent"]
+  })
+}
+
+test "a held recipe stays held after a correction or a pause, until it's resumed" {
+  with_server(() => {
+    write_file("recipes/gate.recipe", "wait 0\nwait 4294967295 when vent open")
+    place = "gate step 2/2 (wait 4294967295)"
+    expect send("ann", "load gate\nstart\n")
+      .ends_with("\nevent held {place}: needs vent open, but it is closed\n")
+    expect send("ann", "open vent\nstatus\npause\n")
+      == "ok manifold=101\nok held {place}\nok held {place}\n"
+    wait(5s)
+    expect send("ann", "resume\n") == "ok running {place}\n"
   })
 }
 

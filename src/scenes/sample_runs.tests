@@ -1,7 +1,8 @@
 // The sample recipes, as the controller runs them.
 import server/scenarios { wait }
 import ../main {
-  Stop, ask, make_moves, no_blend, open_valves, restart_after, run_until, start_recipe, with_server,
+  Stop, ask, make_moves, no_blend, open_valves, restart_after, run_until, send, start_recipe,
+  with_server,
 }
 import ../samples { methane_in_air_blend, pure_nitrogen }
 
@@ -107,6 +108,21 @@ test "methane-in-air waits for a line that was opened partway to be closed" {
     make_moves(["close oxygen"])
     expect status_after_resume() == "ok finished methane-in-air"
     expect ask("blend") == "ok {methane_in_air_blend}"
+  })
+}
+
+test "a purge may start with the nitrogen open, and once it has finished a restart doesn't report it" {
+  with_server(() => {
+    make_moves(["open nitrogen"])
+    _ = ask("load purge")
+    expect send("ann", "start\n") == "ok running purge step 1/7 (set nitrogen 300)\n"
+    wait(20s)
+    expect send("ann", "") == "event finished purge\n"
+    expect open_valves() == []
+    expect ask("blend") == "ok {pure_nitrogen}"
+
+    restart_after(:kill)
+    expect send("bo", "status\n") == "ok finished purge\n"
   })
 }
 
