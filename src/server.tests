@@ -51,9 +51,13 @@ fn WatchedPanel.is_safe(self) -> Bool {
     and @open.all(valve => (@setpoints.get(valve) else 0) <= 1000)
 }
 
+// The recipe opens a fuel and then an oxidizer, each for a moment, and so makes these moves.
+const pulse = "open methane\nclose methane\nopen oxygen\nclose oxygen"
+const pulse_moves: List<Move> = [:open(:methane), :close(:methane), :open(:oxygen), :close(:oxygen)]
+
 fn disk_with_recipe() -> FakeDisk {
   var disk = FakeDisk.new()
-  disk.write_file("recipes/blend.recipe", "open methane\nclose methane\nopen oxygen\nclose oxygen")
+  disk.write_file("recipes/pulse.recipe", pulse)
   disk
 }
 
@@ -71,49 +75,84 @@ fn run_controller(max_sessions: u16 = 256) {
   server.serve(listener)
 }
 
-// Connects just after the controller starts, and then takes the steps.
-fn technician(name: Str, steps: [Step]) -> Client {
-  Client { name, steps: [Step { after_ms: 10, action: :dial(port) }] + steps }
+// Connects, by default just after the controller starts, and then takes the steps.
+fn technician(name: Str, steps: [Step], connects_at_ms: Int = 10) -> Client {
+  Client { name, steps: [Step { after_ms: connects_at_ms, action: :dial(port) }] + steps }
 }
+
+// These are in milliseconds. A short one falls within the time that a few commands take.
+type Delay = Int where 0 <= it <= 600
+type ShortDelay = Int where 0 <= it <= 60
 
 fn say(after_ms: Int, command: Str) -> Step { test_peers.send(after_ms, "{command}\n") }
 
+const stop_reading = Step { action: :limit_reads(0, 1000) }
+
+// The last thing that a client does. It may stay, provoke the controller to hang up, or leave.
+type Parting = stays | unknown_command | too_long | half_close | close | reset
+type Leaving = Parting where it is :half_close | :close | :reset
+
+fn take_leave(after_ms: Int, parting: Parting) -> Step {
+  match parting {
+    :stays => say(after_ms, "status")
+    :unknown_command => say(after_ms, "oops")
+    :too_long => say(after_ms, "a".repeat(300))
+    :half_close => Step { after_ms, action: :shutdown }
+    :close => Step { after_ms, action: :close }
+    :reset => Step { after_ms, action: :reset }
+  }
+}
+
+data Outcome<R> {
+  heard: List<Text>,               // Each line that a technician received, after their name.
+  moves_at_wake: Map<Text, Size>,  // How many moves had been made at a technician's :wake step.
+  returned: R?,                    // What the program returned, if it ended in time.
+}
+
+// Runs a program beside the technicians, and checks at every step that the panel is safe.
+fn play_with<R: Owned>(
+  duration: Duration,
+  technicians: [Client],
+  program: concurrent fn() -> R,
+) -> Outcome<R> {
+  var heard = List<Text>(), moves_at_wake = Map<Text, Size>()
+  run = always(
+    () => Hardware.is_safe(),
+    () => with_peers(duration, [], technicians, (event, received) => {
+      if event.kind is :timer { moves_at_wake[event.peer] = Hardware.moves.size }
+      while test_peers.read_line(edit received) is some(line) {
+        heard.push("{event.peer}: {line.utf8_lossy()}")
+      }
+
+      []
+    }, program),
+  )
+  Outcome { heard, moves_at_wake, returned: take run.result }
+}
+
 // Runs the controller beside the technicians, and returns the lines that they receive.
 fn play(duration: Duration, technicians: [Client], max_sessions: u16 = 256) -> List<Text> {
-  var heard = List<Text>()
-  _ = always(
-    () => Hardware.is_safe(),
-    () => with_peers(
-      duration,
-      [],
-      technicians,
-      (event, received) => {
-        while test_peers.read_line(edit received) is some(line) {
-          heard.push("{event.peer}: {line.utf8_lossy()}")
-        }
+  outcome = play_with(duration, technicians, () => {
+    run_controller(max_sessions) catch e { Log.line("the controller didn't start: {e}") }
+  })
 
-        []
-      },
-      () => run_controller(max_sessions) catch e { Log.line("the controller didn't start: {e}") },
-    ),
-  )
-  heard
+  outcome.heard
 }
 
 test "a session crashes mid-recipe, and the next corrects the panel and resumes" {
   crash = Step { after_ms: 1200, action: :kill }
-  _ = play(1m, [technician("ann", [say(0, "load blend"), say(0, "start"), crash])])
+  _ = play(1m, [technician("ann", [say(0, "load pulse"), say(0, "start"), crash])])
   expect Hardware.moves == [:open(:methane), :close(:methane)]
   Disk.restart(each(0..4))
 
   commands = ["open hydrogen", "resume", "close hydrogen", "resume"]
   expect play(1m, [technician("bo", commands.map(command => say(1000, command)))]) == [
-    "bo: event interrupted blend step 3/4 (open oxygen)",
+    "bo: event interrupted pulse step 3/4 (open oxygen)",
     "bo: ok manifold=101",
     "bo: error interlock: step 3: oxidizer oxygen and fuel hydrogen would be open together",
     "bo: ok manifold=101",
-    "bo: ok running blend step 3/4 (open oxygen)",
-    "bo: event finished blend",
+    "bo: ok running pulse step 3/4 (open oxygen)",
+    "bo: event finished pulse",
   ]
   expect Hardware.moves[2..]
     == [:open(:hydrogen), :close(:hydrogen), :open(:oxygen), :close(:oxygen)]
@@ -132,10 +171,8 @@ fn journaled_moves() -> List<Move> {
   moves
 }
 
-const blend_moves: List<Move> = [:open(:methane), :close(:methane), :open(:oxygen), :close(:oxygen)]
-
 test "wherever the power fails, each move that was made is journaled, and no step is repeated" {
-  _ = play(1s, [technician("ann", [say(0, "load blend"), say(0, "start"), say(0, "pause")])])
+  _ = play(1s, [technician("ann", [say(0, "load pulse"), say(0, "start"), say(0, "pause")])])
   Disk.restart(0)
 
   Disk.power_loss_after = each(0..56)  // The start and the recipe make 54 changes to the disk.
@@ -146,9 +183,9 @@ test "wherever the power fails, each move that was made is journaled, and no ste
 
   Hardware.moves.clear()
   expect play(5s, [technician("bo", [say(0, "resume"), say(3000, "status")])]).last()
-    == "bo: ok finished blend"
-  expect journaled + Hardware.moves == blend_moves
-  expect journaled_moves() == blend_moves
+    == "bo: ok finished pulse"
+  expect journaled + Hardware.moves == pulse_moves
+  expect journaled_moves() == pulse_moves
 }
 
 table Command    | text: Str {
@@ -164,14 +201,13 @@ table Command    | text: Str {
   raise_methane  | "set methane 500"
   open_vacuum    | "open vacuum"
   close_vacuum   | "close vacuum"
-  load           | "load blend"
+  load           | "load pulse"
   start          | "start"
   pause          | "pause"
   resume         | "resume"
   abort          | "abort"
 }
 
-type Delay = Int where 0 <= it <= 600
 type Script = List<(Delay, Command)> where it.size <= 12
 type CrashTime = Int where 0 <= it <= 5000
 
@@ -184,7 +220,7 @@ test "whatever technicians do around a recipe and a crash, the panel is safe and
   bo: Script,
   crash_ms: CrashTime,
 ) {
-  operator = technician("cy", [say(0, "load blend"), say(0, "start"), say(700, "resume")])
+  operator = technician("cy", [say(0, "load pulse"), say(0, "start"), say(700, "resume")])
   for _ in 0..2 {
     crash = Client { name: "power", steps: [Step { after_ms: crash_ms, action: :kill }] }
     _ = play(1m, [scripted("ann", ann), scripted("bo", bo), operator, crash])
@@ -198,7 +234,7 @@ test "the interlock holds through races, network faults and disk errors" {
     technician(gas, [say(delay, "open {gas}"), say(300, "close {gas}"), say(0, "resume")])
   })
 
-  operator = technician("cy", [say(0, "load blend"), say(0, "start"), say(2000, "resume")])
+  operator = technician("cy", [say(0, "load pulse"), say(0, "start"), say(2000, "resume")])
   heard = simulate(() => play(10s, rivals + [operator]))
   expect Sim.has_faults() or heard.any(line => line.contains("error interlock"))
 }
@@ -225,7 +261,7 @@ test "a technician who floods the controller doesn't hold up another" {
 test "whole lines are answered after a half close, but a line that was cut short isn't run" {
   steps = [
     test_peers.send(0, "open argon\nset argon 500\nset argon 90"),
-    Step { action: :shutdown },
+    take_leave(0, :half_close),
   ]
   expect play(1s, [technician("ann", steps)]) == ["ann: ok manifold=101", "ann: ok manifold=500"]
   expect Hardware.moves == [:open(:argon), :set(:argon, 500)]
@@ -235,7 +271,7 @@ test "a script that was killed doesn't turn the gas on after an abort" {
   Disk.write_file("recipes/idle.recipe", "wait 600")
   script = technician("script", [
     test_peers.send(100, "set argon 1\n".repeat(1000) + "open hydrogen\n"),
-    Step { after_ms: 50, action: :reset },
+    take_leave(50, :reset),
   ])
   queries = say(20_000, "valves\npressures")
   ann = technician("ann", [
@@ -257,58 +293,48 @@ test "a script that was killed doesn't turn the gas on after an abort" {
 }
 
 type BatchSize = Int where 0 <= it <= 30
-type Pause = Int where 0 <= it <= 60
 
 // A script sends its moves in batches, and may then finish sending, or be killed, or both.
 data Sender {
-  batches: List<(Pause, BatchSize)>,
+  batches: List<(ShortDelay, BatchSize)>,
   is_slow_to_read: Bool,
-  finishes_after: Pause?,
-  is_reset_after: Pause?,
+  finishes_after: ShortDelay?,
+  is_reset_after: ShortDelay?,
 } where batches.size <= 3
 
 // Its peer is named after the line that it sets, and is woken at the moment of its reset.
 fn Sender.client(self, line: Valve) -> Client {
   var steps = List<Step>()
   if @is_slow_to_read { steps.push(Step { action: :limit_reads(100, 50) }) }
-  for (pause, size) in @batches {
-    steps.push(test_peers.send(pause, "set {line.name} 1\n".repeat(size)))
+  for (delay, size) in @batches {
+    steps.push(test_peers.send(delay, "set {line.name} 1\n".repeat(size)))
   }
 
-  if @finishes_after is some(pause) { steps.push(Step { after_ms: pause, action: :shutdown }) }
-  if @is_reset_after is some(pause) {
-    steps += [Step { after_ms: pause, action: :reset }, Step { action: :wake }]
-  }
+  if @finishes_after is some(delay) { steps.push(take_leave(delay, :half_close)) }
+  if @is_reset_after is some(delay) { steps += [take_leave(delay, :reset), Step { action: :wake }] }
 
   technician(line.name, steps)
 }
 
-fn times_set(name: Str) -> Int {
-  Hardware.moves.count(move => move is :set(line, _) and line.name == name)
+fn times_set(line: Valve, moves: [Move]) -> Int {
+  moves.count(move => move is :set(moved, _) and moved == line)
 }
 
 fn expect_only_resets_to_stop(first: Sender, second: Sender, third: Sender) {
   senders = [(Valve.argon, first), (Valve.nitrogen, second), (Valve.oxygen, third)]
-  var run_before_reset = Map<Text, Int>(), replies = Map<Text, Int>()
-  _ = with_peers(
-    10s,
-    [],
-    senders.map(((line, sender)) => sender.client(line)),
-    (event, received) => {
-      if event.kind is :timer { run_before_reset[event.peer] = times_set(event.peer) }
-      while test_peers.read_line(edit received) is not none { replies.increment(event.peer) }
-
-      []
-    },
-    () => run_controller() catch e { panic("the controller didn't start: {e}") },
-  )
+  outcome = play_with(10s, senders.map(((line, sender)) => sender.client(line)), () => {
+    run_controller() catch e { panic("the controller didn't start: {e}") }
+  })
 
   for (line, sender) in senders {
+    commands_run = times_set(line, Hardware.moves)
     if sender.is_reset_after is none {
       sent = sender.batches.sum(((_, size)) => Int(size))
-      expect times_set(line.name) == sent and (replies.get(line.name) else 0) == sent
+      replies = outcome.heard.count(heard => heard.starts_with("{line.name}: "))
+      expect commands_run == sent and replies == sent
     } else {
-      expect run_before_reset.get(line.name) is some(before) and times_set(line.name) <= before + 1
+      expect outcome.moves_at_wake.get(line.name) is some(at_reset)
+        and commands_run <= times_set(line, Hardware.moves[..at_reset]) + 1
     }
   }
 }
@@ -329,36 +355,35 @@ test "one connection's reset doesn't delay the news of another's" {
     is_reset_after: none,
   }
 
-  killed = Sender { ..steady, is_reset_after: Pause(each(0..=40)) }
+  killed = Sender { ..steady, is_reset_after: ShortDelay(each(0..=40)) }
   expect_only_resets_to_stop(steady, killed, Sender { ..killed, finishes_after: 0 })
 }
 
 test "a technician who never reads is dropped, and the recipe goes on" {
   deaf = technician("ann", [
-    Step { action: :limit_reads(0, 1000) },
-    say(0, "load blend\nstart"),
+    stop_reading,
+    say(0, "load pulse\nstart"),
     test_peers.send(0, "valves\n".repeat(12_000) + "open vent\n"),
   ])
   _ = play(10s, [deaf])
-  expect Hardware.moves == blend_moves
+  expect Hardware.moves == pulse_moves
 }
 
 test "a recipe allows half a second before each move" {
   sim.set_max_delay(0ms)  // The time that the disk takes would come on top.
   queries = [say(490, "status"), say(20, "status"), say(480, "status"), say(20, "status")]
-  heard = play(1100ms, [technician("ann", [say(0, "load blend\nstart")] + queries)])
+  heard = play(1100ms, [technician("ann", [say(0, "load pulse\nstart")] + queries)])
   expect heard[2..] == [
-    "ann: ok running blend step 1/4 (open methane)",
-    "ann: ok running blend step 2/4 (close methane)",
-    "ann: ok running blend step 2/4 (close methane)",
-    "ann: ok running blend step 3/4 (open oxygen)",
+    "ann: ok running pulse step 1/4 (open methane)",
+    "ann: ok running pulse step 2/4 (close methane)",
+    "ann: ok running pulse step 2/4 (close methane)",
+    "ann: ok running pulse step 3/4 (open oxygen)",
   ]
 }
 
 // Connects `number` milliseconds after the first technician, and asks for the status 2 s later.
 fn bystander(number: Int, steps: [Step] = []) -> Client {
-  dial = Step { after_ms: 10 + number, action: :dial(port) }
-  Client { name: "{number}", steps: [dial] + steps + [say(2000, "status")] }
+  technician("{number}", steps + [say(2000, "status")], connects_at_ms: 10 + number)
 }
 
 fn unanswered(heard: [Text], count: Int) -> List<Int> {
@@ -372,7 +397,7 @@ test "the 257th technician displaces whoever has been silent longest, and nobody
 }
 
 test "a technician who has left doesn't keep a place" {
-  leaving = Step { after_ms: 1, action: each(test_peers.Action.close, test_peers.Action.reset) }
+  leaving = take_leave(1, each(Parting.close, Parting.reset))
   technicians = List.filled_by(257, number => {
     bystander(number, if number == 100 { [leaving] } else { [] })
   })
@@ -383,7 +408,7 @@ test "a technician who has left doesn't keep a place" {
 test "while moves are being run, a newcomer takes a place that was just given up" {
   flood = [test_peers.send(500, "set argon 1\n".repeat(500))]
   handover = [
-    Step { after_ms: 500, action: :close },
+    take_leave(500, :close),
     Step { action: :dial(port), peer: "256" },
     Step { ..say(2000, "status"), peer: "256" },
   ]
@@ -406,14 +431,6 @@ table LastWords | text: Str {
   nonsense      | "oops\n"
 }
 
-type Leaving = half_close | close | reset
-
-table step_to_leave(leaving: Leaving) -> Step {
-  :half_close => Step { action: :shutdown }
-  :close      => Step { action: :close }
-  :reset      => Step { action: :reset }
-}
-
 // There are three places. The watcher has been silent longest, and the worker keeps the controller
 // busy. The newcomer connects straight after the steps that the third client takes.
 fn play_newcomer(work: BatchSize, steps: [Step]) -> List<Text> {
@@ -434,11 +451,11 @@ fn play_newcomer(work: BatchSize, steps: [Step]) -> List<Text> {
 test "however and whenever a client leaves, nobody is displaced for its place" (
   work: BatchSize,
   last_words: LastWords,
-  says_after: Pause,
-  leaves_after: Pause,
+  says_after: ShortDelay,
+  leaves_after: ShortDelay,
   leaving: Leaving,
 ) {
-  departure = Step { ..step_to_leave(leaving), after_ms: leaves_after }
+  departure = take_leave(leaves_after, leaving)
   heard = play_newcomer(work, [test_peers.send(says_after, last_words.text), departure])
   expect heard.has("watcher: ok empty")
   if leaving is :half_close and last_words is :question | :move {
@@ -449,10 +466,10 @@ test "however and whenever a client leaves, nobody is displaced for its place" (
 test "a client with commands waiting gives up its place by hanging up, but not by a half close" (
   work: BatchSize,
   waiting: BatchSize,
-  leaves_after: Pause,
+  leaves_after: ShortDelay,
   leaving: Leaving,
 ) {
-  departure = Step { ..step_to_leave(leaving), after_ms: leaves_after }
+  departure = take_leave(leaves_after, leaving)
   heard = play_newcomer(work, [test_peers.send(0, "set nitrogen 1\n".repeat(waiting)), departure])
   if leaving is :half_close {
     expect heard.count(line => line.starts_with("third: ok")) == waiting
@@ -463,35 +480,17 @@ test "a client with commands waiting gives up its place by hanging up, but not b
 }
 
 test "a connection that's being closed doesn't keep a technician out" {
-  deaf = technician("deaf", [
-    Step { action: :limit_reads(0, 1000) },
-    test_peers.send(0, "valves\n".repeat(6000) + "oops\n"),
-  ])
-  ann = Client {
-    name: "ann",
-    steps: [Step { after_ms: 5000, action: :dial(port) }, say(0, "open vent")],
-  }
-
+  deaf = technician("deaf", [stop_reading, test_peers.send(0, "valves\n".repeat(6000) + "oops\n")])
+  ann = technician("ann", [say(0, "open vent")], connects_at_ms: 5000)
   _ = play(6s, [deaf, ann] + List.filled_by(256, number => bystander(number + 1000)))
   expect Hardware.moves == [:open(:vent)]
-}
-
-type Parting = stays | unknown_command | too_long | half_close | close | reset
-
-table step_for(parting: Parting) -> Step {
-  :stays           => say(0, "status")
-  :unknown_command => say(0, "oops")
-  :too_long        => say(0, "a".repeat(300))
-  :half_close      => Step { action: :shutdown }
-  :close           => Step { action: :close }
-  :reset           => Step { action: :reset }
 }
 
 // Connects 2 ms after the one before, and asks for the status at once and again when all have come.
 // The first has a head start, since the simulator's delays can swap two that are so close.
 fn member_of_crowd(number: Int) -> Client {
-  dial = Step { after_ms: if number == 0 { 170 } else { 200 + 2 * number }, action: :dial(port) }
-  Client { name: "{number}", steps: [dial, say(0, "valves"), say(600, "status")] }
+  connects_at_ms = if number == 0 { 170 } else { 200 + 2 * number }
+  technician("{number}", [say(0, "valves"), say(600, "status")], connects_at_ms)
 }
 
 // The cases are tried in a loop, since `--thorough` runs each case of an `each` many times.
@@ -500,9 +499,9 @@ test "however a connection ends, newcomers get in at once, and displace no more 
   for parting in Parting.all {
     for unread in [0, 6000] {
       first = technician("first", [
-        Step { action: :limit_reads(0, 1000) },
+        stop_reading,
         test_peers.send(0, "valves\n".repeat(unread)),
-        step_for(parting),
+        take_leave(0, parting),
       ])
       heard = play(1500ms, [first] + List.filled_by(257, member_of_crowd))
       expect unanswered(heard, 257) == [0]
@@ -514,7 +513,7 @@ test "however a connection ends, newcomers get in at once, and displace no more 
 test "a technician who takes no replies for a minute is dropped" {
   seconds = each(55, 65)
   deaf = technician("ann", [
-    Step { action: :limit_reads(0, 1000) },
+    stop_reading,
     test_peers.send(0, "valves\n".repeat(6000)),
     say(seconds * 1000, "open vent"),
   ])
@@ -525,44 +524,31 @@ test "a technician who takes no replies for a minute is dropped" {
 // Otherwise a flood would pile up in memory faster than it's answered.
 test "no more is read from a technician whose commands are still waiting" {
   ann = technician("ann", [say(0, "valves"), say(100, "status")])
-  run = with_peers(
-    1s,
-    [],
-    [ann],
-    (_, _) => [],
-    () => {
-      var server = Server(Controller(Journal.open("data")), "recipes")
-      listener = net.listen("127.0.0.1", port)
-      for _ in 0..5 {
-        tasks.limit_waits(100ms, () => server.sockets.wait_and_accept([listener.id()]))
-        server.handle_events()
-      }
+  outcome = play_with(1s, [ann], () => {
+    var server = Server(Controller(Journal.open("data")), "recipes")
+    listener = net.listen("127.0.0.1", port)
+    for _ in 0..5 {
+      tasks.limit_waits(100ms, () => server.sockets.wait_and_accept([listener.id()]))
+      server.handle_events()
+    }
 
-      server.sessions.map((_, session) => {
-        concat([session.lines.line_with_ending(), session.input]).utf8_lossy()
-      })
-    },
-  )
-  expect run.result == ["valves\n"]
+    server.sessions.map((_, session) => {
+      concat([session.lines.line_with_ending(), session.input]).utf8_lossy()
+    })
+  })
+
+  expect outcome.returned == ["valves\n"]
 }
 
 test "a shutdown gives a slow reader a moment to take its replies" {
   slow = technician("ann", [
-    Step { action: :limit_reads(0, 1000) },
+    stop_reading,
     test_peers.send(0, "valves\n".repeat(6000)),
     Step { after_ms: 1200, action: :limit_reads(1 << 20, 1) },
   ])
-  var replies = 0
-  _ = with_peers(
-    5s,
-    [],
-    [slow],
-    (_, received) => {
-      while test_peers.read_line(edit received) is not none { replies += 1 }
+  outcome = play_with(5s, [slow], () => {
+    tasks.cancel_when(() => run_controller(), () => { _ = tasks.sleep(1s) })
+  })
 
-      []
-    },
-    () => tasks.cancel_when(() => run_controller(), () => { _ = tasks.sleep(1s) }),
-  )
-  expect replies == 6000
+  expect outcome.heard.size == 6000
 }

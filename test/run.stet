@@ -155,6 +155,14 @@ fn answers_a_script_that_has_finished_sending(port: net.Port) {
   technician.ask("valves", "ok {lines}")
 }
 
+fn answers_and_stops_despite_a_backlog(port: net.Port, controller: exec.Child) {
+  flood = Client(port)
+  flood.socket.add("set argon 1\n".repeat(5000))
+  var other = Client(port)
+  other.ask("close oxygen", "ok")
+  if exec.stop(controller, :term, 10s) is not :exited(0) { panic("it didn't stop cleanly") }
+}
+
 fn expect_refusal_to_start(port: net.Port, code: Int) {
   ended = tasks.limit_waits(30s, () => exec.wait_for_end(spawn_controller(port)))
   if ended != :exited(code) { panic("expected exit code {code}") }
@@ -186,13 +194,7 @@ fn main() {
   for has_finished_sending in [false, true] { drops_a_killed_script(port, has_finished_sending) }
   answers_a_script_that_has_finished_sending(port)
   expect_refusal_to_start(net.Port.of(Int(port) + 1) else panic("PORT is too high"), 3)
-
-  // A backlog of commands doesn't hold up another technician, or a shutdown.
-  flood = Client(port)
-  flood.socket.add("set argon 1\n".repeat(5000))
-  var other = Client(port)
-  other.ask("close oxygen", "ok")
-  if exec.stop(second, :term, 10s) is not :exited(0) { panic("it didn't stop cleanly") }
+  answers_and_stops_despite_a_backlog(port, second)
 
   damage_journal()
   expect_refusal_to_start(port, 4)
