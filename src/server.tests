@@ -486,6 +486,25 @@ test "a connection that's being closed doesn't keep a technician out" {
   expect Hardware.moves == [:open(:vent)]
 }
 
+test "the connection that has been closing longest makes way, before anyone who's only silent" {
+  // The later of these two to connect is the first to be hung up on. Both read on after 3 s.
+  closing = [("late", 20, 1500), ("early", 30, 1000)].map(((name, connects_at_ms, parts_after)) => {
+    steps = [
+      stop_reading,
+      test_peers.send(0, "valves\n".repeat(2000)),
+      take_leave(parts_after, :unknown_command),
+      Step { after_ms: 3000, action: :limit_reads(1 << 20, 1) },
+    ]
+    technician(name, steps, connects_at_ms)
+  })
+
+  watcher = technician("watcher", [say(5000, "status")])
+  newcomer = technician("new", [say(0, "status")], connects_at_ms: 2000)
+  heard = play(6s, closing + [watcher, newcomer], max_sessions: 3)
+  expect heard.has("new: ok empty") and heard.has("watcher: ok empty")
+  expect heard.has("late: error unknown-command") and not heard.has("early: error unknown-command")
+}
+
 // Connects 2 ms after the one before, and asks for the status at once and again when all have come.
 // The first has a head start, since the simulator's delays can swap two that are so close.
 fn member_of_crowd(number: Int) -> Client {
