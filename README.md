@@ -176,8 +176,8 @@ A recipe:
 - Whenever the controller checks on a running recipe, it takes the next step exactly if that's due.
   If the step can't be journaled, the recipe is `stalled`.
 - If it's run undisturbed and ends, it ends as `preview` worked out: finished with that very panel,
-  or held at that step for that reason. `blend` and `preview` leave the controller as it was, and
-  write nothing.
+  or held at that step for that reason. `valves`, `pressures`, `blend`, `status` and `preview` leave
+  the controller as it was, and write nothing.
 - An `abort` that succeeds has closed the six lines in order, and left none open. Closing one that
   was already closed changes nothing. No `abort` opens a valve, or moves the vent, the vacuum or a
   regulator. One that fails leaves the panel as it was, so any gas that was on stays on.

@@ -20,7 +20,7 @@ pub type Mode =
   | stalled      // The next step couldn't be journaled.
   | interrupted  // The recipe was underway when the controller last stopped.
 
-pub type Controller { journal: Journal, pub readonly mode: Mode }
+pub type Controller { pub readonly journal: Journal, pub readonly mode: Mode }
   // **Interlocked steps.** A recipe is never running at a step whose interlock fails.
   claim if @mode is :running(_) { can_take_next_step(@journal.state) }
 
@@ -73,9 +73,6 @@ pub fn Controller.is_running(self) -> Bool { @mode is :running(_) }
 
 // True while a recipe is stopped partway, until it's resumed or aborted.
 pub fn Controller.is_waiting_for_technician(self) -> Bool { @mode is not :idle | :running(_) }
-
-// True while a restart may replay the record of a write that failed.
-pub fn Controller.is_journal_unsure(self) -> Bool { @journal.needs_repair() }
 
 // A hand move pauses a running recipe, which could otherwise undo it a moment later.
 pub fn Controller.move_by_hand(edit self, move: Move) {
@@ -206,10 +203,10 @@ pub fn Controller.tick(edit self) {
 
 pub fn Controller.time_until_tick(self) -> Duration {
   // The repair doesn't wait for a technician's next command.
-  claim if @journal.needs_repair() { result <= 1s }
+  claim if @journal.is_unsure() { result <= 1s }
 
   until_step = if @mode is :running(due) { max(due - Clock.monotonic(), 0s) } else { forever }
-  if @journal.needs_repair() { min(until_step, repair_interval) } else { until_step }
+  if @journal.is_unsure() { min(until_step, repair_interval) } else { until_step }
 }
 
 fn mode_for_next_step(current: State, now: MonotonicTime) -> Mode {

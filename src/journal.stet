@@ -148,8 +148,9 @@ pub fn Journal.commit(edit self, entry: Entry) {
   record_count.save(@folder, @records)
 }
 
-// True while the record of a failed write may still be in the file.
-pub fn Journal.needs_repair(self) -> Bool {
+// True while the record of a failed write may still be in the file, where a restart would replay
+// it. `repair` tries to remove it.
+pub fn Journal.is_unsure(self) -> Bool {
   claim result != @log.is_ok()
 
   not @log.is_ok()

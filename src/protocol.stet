@@ -9,18 +9,8 @@ import ./state { Entry, Refusal }
 import ./syntax { BadSyntax }
 import ./wording
 
-type Command =
-  | valves
-  | pressures
-  | blend
-  | status
-  | preview
-  | move(Move)
-  | load(RecipeName)
-  | start
-  | pause
-  | resume
-  | abort
+type Question = valves | pressures | blend | status | preview
+type Command = ask(Question) | move(Move) | load(RecipeName) | start | pause | resume | abort
 
 // The line doesn't begin with a command, so its sender may be speaking some other protocol.
 pub data UnknownCommand {}
@@ -28,23 +18,25 @@ pub data UnknownCommand {}
 fn parse_command(line: [u8]) -> Command {
   text = line.utf8_lossy().lower_ascii()
   words = text.words().list()
-  command: Command = match words {
-    ["valves", ..] => :valves
-    ["pressures", ..] => :pressures
-    ["blend", ..] => :blend
-    ["status", ..] => :status
-    ["preview", ..] => :preview
-    ["start", ..] => :start
-    ["pause", ..] => :pause
-    ["resume", ..] => :resume
-    ["abort", ..] => :abort
-    ["load", ..] => return :load(syntax.parse_recipe_name(words[1..]))
-    ["open" | "close" | "set", ..] => return :move(syntax.parse_move(words))
+  match words {
+    ["load", ..] => :load(syntax.parse_recipe_name(words[1..]))
+    ["open" | "close" | "set", ..] => :move(syntax.parse_move(words))
+    [name] if one_word_command(name) is some(command) => command
+    [name, ..] if one_word_command(name) is not none => fail BadSyntax {
+      reason: "{name} takes no arguments",
+    }
     else => fail UnknownCommand {}
   }
+}
 
-  if words is [name, _, ..] { fail BadSyntax { reason: "{name} takes no arguments" } }
-  command
+fn one_word_command(name: Str) -> Command? {
+  match name {
+    "start" => :start
+    "pause" => :pause
+    "resume" => :resume
+    "abort" => :abort
+    else => :ask(try Question.from_name(name))
+  }
 }
 
 // Carries out the command on a line, and returns its one line of reply.
@@ -76,7 +68,7 @@ spec fn is_outcome_of(command: Command, earlier: [Entry], later: [Entry]) -> Boo
     }
     :start => later == earlier + [:start]
     :abort => later == earlier + [:abort_and_shut_off]
-    :valves | :pressures | :blend | :status | :preview | :pause | :resume => later == earlier
+    :ask(_) | :pause | :resume => later == earlier
   }
 }
 
@@ -97,12 +89,12 @@ fn run(edit controller: Controller, recipes: Path, command: Command) -> Text {
     :abort => Controller.abort called
     :pause => Controller.pause called
     :resume => succeeds == state.can_take_next_step((old controller).state())
-    :preview => succeeds == ((old controller).state().job is not none)
-    :valves | :pressures | :blend | :status => succeeds
+    :ask(:preview) => succeeds == ((old controller).state().job is not none)
+    :ask(_) => succeeds
   }
 
   // A question changes nothing, and doesn't need the disk.
-  claim if command is :blend | :preview {
+  claim if command is :ask(_) {
     identical(controller, old controller) and Journal.commit never called
   }
 
@@ -116,20 +108,11 @@ fn run(edit controller: Controller, recipes: Path, command: Command) -> Text {
   claim if command is :pause | :abort { not controller.is_running() }
 
   match command {
-    :valves => return "ok {wording.valves(Hardware.read())}"
-    :pressures => return "ok {wording.pressures(Hardware.read())}"
-    :blend => return "ok {wording.shares(Hardware.read())}"
-    :preview => {
-      current = controller.state()
-      job = current.job else fail Refusal.no_recipe
-      ending = current.preview() else panic("a loaded recipe has a preview")
-      return "ok {wording.preview(job.recipe, ending)}"
-    }
+    :ask(question) => return "ok {answer(controller, question)}"
     :move(move) => {
       controller.move_by_hand(move)
       return "ok manifold={Hardware.read().manifold}"
     }
-    :status => {}
     :load(name) => controller.load(recipe_files.read(recipes, name))
     :start => controller.start()
     :pause => controller.pause()
@@ -138,4 +121,19 @@ fn run(edit controller: Controller, recipes: Path, command: Command) -> Text {
   }
 
   "ok {wording.status(controller)}"
+}
+
+fn answer(controller: Controller, question: Question) -> Text {
+  match question {
+    :valves => wording.valves(Hardware.read())
+    :pressures => wording.pressures(Hardware.read())
+    :blend => wording.shares(Hardware.read())
+    :status => wording.status(controller)
+    :preview => {
+      current = controller.state()
+      job = current.job else fail Refusal.no_recipe
+      ending = current.preview() else panic("a loaded recipe has a preview")
+      wording.preview(job.recipe, ending)
+    }
+  }
 }

@@ -28,7 +28,7 @@ pub fn shares(panel: Panel) -> Text {
 // A failed step has no reply, and a failed command's reaches only its sender, so the status is what
 // warns everyone else.
 pub fn status(controller: Controller) -> Text {
-  if not controller.is_journal_unsure() { return progress(controller) }
+  if not controller.journal.is_unsure() { return progress(controller) }
   "{progress(controller)}; a restart before the disk recovers may carry out what failed"
 }
 
