@@ -1,10 +1,7 @@
 // What's in the manifold: each gas's partial pressure, and how it changes as gas goes in or out.
 must not panic
 
-import ./panel { Kpa, Line, max_setpoint }
-
-// A gas is known by its line. Ties go to the first in this order.
-pub const gases: [Line; 6] = [:oxygen, :nitrous, :methane, :hydrogen, :nitrogen, :argon]
+import ./valve { Kpa, Line, max_setpoint, supply_lines }
 
 const million = 1_000_000
 
@@ -13,7 +10,7 @@ type Partial = Int where 0 <= it <= max_setpoint * million
 
 pub type Ppm = Int where 0 <= it <= million
 
-pub type Blend { pub readonly kpa: Kpa, partials: [Partial; gases.size] }
+pub type Blend { pub readonly kpa: Kpa, partials: [Partial; supply_lines.size] }
   // **Nothing unaccounted for.** The gases add up to the pressure.
   claim total(self) == @kpa * 1_000_000
 
@@ -43,7 +40,7 @@ pub spec fn is_pure(blend: Blend, gas: Line) -> Bool {
 pub fn Blend.pure(gas: Line, kpa: Kpa) -> Blend {
   claim result.kpa == kpa and is_pure(result, gas)
 
-  var partials: [Partial; gases.size] = [0; gases.size]
+  var partials: [Partial; supply_lines.size] = [0; supply_lines.size]
   partials[Int(gas)] = kpa * million
   Blend { kpa, partials }
 }
@@ -87,13 +84,13 @@ pub fn Blend.lowered_to(self, kpa: Kpa) -> Blend {
   claim result.kpa == kpa and is_in_proportion(result, self)
 
   var partials = @partials, most_plentiful = 0
-  for i in 0..gases.size {
+  for i in 0..supply_lines.size {
     partials[i] = @partials[i] * kpa / @kpa
     if @partials[i] > @partials[most_plentiful] { most_plentiful = i }
   }
 
   // Rounding down never leaves too much, so what's left over isn't negative.
-  prove every i in 0..gases.size { partials[i] * @kpa <= @partials[i] * kpa }
+  prove every i in 0..supply_lines.size { partials[i] * @kpa <= @partials[i] * kpa }
   partials[most_plentiful] += kpa * million - partials.sum()
   Blend { kpa, partials }
 }

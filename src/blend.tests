@@ -26,5 +26,5 @@ test "a share is to the nearest ppm, with halves rounded up" {
 
 test "in an empty manifold every share is 0" {
   empty = filled([(:oxygen, 1), (:argon, max_setpoint)]).lowered_to(0)
-  expect gases.all(gas => empty.share(gas) == 0)
+  expect supply_lines.all(gas => empty.share(gas) == 0)
 }

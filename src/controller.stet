@@ -4,9 +4,9 @@ import server/wal
 import ./hardware { Hardware }
 import ./interlock { is_approved }
 import ./journal { Journal }
-import ./panel { Line, Move }
 import ./recipe { Action, Ending, Recipe }
 import ./state { Entry, Refusal, State, can_start, can_take_next_step, preview_of }
+import ./valve { Line, Move }
 
 // The time that a recipe allows before each move, for the panel to settle after the last one.
 const settling_time = 500ms

@@ -1,5 +1,6 @@
 // The controller's link to the panel itself, and the simulation that stands in for it.
-import ./panel { Move, Panel }
+import ./panel { Panel }
+import ./valve { Move }
 
 pub port Hardware {
   // Puts the panel in the state that was rebuilt from the journal.

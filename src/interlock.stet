@@ -1,8 +1,9 @@
 // The step check, which every move has to pass, whether it's made by hand or by a recipe.
 must not panic
 
-import ./blend { Blend, Ppm, gases, is_scarce }
-import ./panel { Kpa, Move, Panel, Role, Valve }
+import ./blend { Blend, Ppm, is_scarce }
+import ./panel { Panel }
+import ./valve { Kpa, Move, Role, Valve, supply_lines }
 
 pub const rated_limit: Kpa = 1000
 
@@ -128,7 +129,7 @@ fn blend_hazard(contents: Blend, valve: Valve) -> Hazard? {
 }
 
 fn share_of(contents: Blend, role: Role) -> Int {
-  gases.sum(gas => if gas.role == role { Int(contents.share(gas)) } else { 0 })
+  supply_lines.sum(gas => if gas.role == role { Int(contents.share(gas)) } else { 0 })
 }
 
 fn first_open(panel: Panel, role: Role) -> Valve? {

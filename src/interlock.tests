@@ -1,3 +1,5 @@
+import ./valve { Line }
+
 fn panel_after(moves: [Move]) -> Panel {
   var panel = Panel()
   for move in moves { panel = panel.after(move) }
@@ -30,7 +32,7 @@ test "an open outlet is no excuse for too high a supply" {
 }
 
 // Pumps the manifold out, and lets each gas in until the pressure is as given.
-fn filled(fills: [(panel.Line, Kpa)]) -> Panel {
+fn filled(fills: [(Line, Kpa)]) -> Panel {
   var moves: List<Move> = [:open(:vacuum), :close(:vacuum)]
   for (line, kpa) in fills { moves += [:set(line, kpa), :open(line), :close(line)] }
 

@@ -4,9 +4,10 @@ import error
 import server/wal
 import ./hardware { Hardware }
 import ./interlock { is_approved, is_safe }
-import ./panel { Move, Panel }
+import ./panel { Panel }
 import ./record_count
 import ./state { Entry, Refusal, State }
+import ./valve { Move }
 
 // The log is never checkpointed, so that it keeps every move that was ever made.
 pub type Journal { folder: Path, log: wal.BlockingLog, records: Size, pub readonly state: State }

@@ -1,33 +1,11 @@
 // The gas-handling panel: its valves, its regulators and the manifold that they share.
 must not panic
 
-import ./blend { Blend, differs_only_in, gases, is_in_proportion, is_pure, is_scarce }
-
-// A supply line feeds the manifold through a regulator, and an outlet empties it.
-pub type Role = oxidizer | fuel | inert | outlet
-
-pub table Valve | role: Role {
-  oxygen        | :oxidizer
-  nitrous       | :oxidizer
-  methane       | :fuel
-  hydrogen      | :fuel
-  nitrogen      | :inert
-  argon         | :inert
-  vent          | :outlet
-  vacuum        | :outlet
-}
+import ./blend { Blend, differs_only_in, is_in_proportion, is_pure, is_scarce }
+import ./valve { Kpa, Line, Move, Valve, supply_lines }
 
 const valve_count = Valve.all.size
-
-pub type Line = Valve where it.role is not :outlet
-
-// An absolute pressure, up to the most that a regulator can deliver.
-pub type Kpa = Int where 0 <= it <= max_setpoint
-
-pub const max_setpoint = 20_000
 const atmosphere: Kpa = 101
-
-pub type Move = open(Valve) | close(Valve) | set(Line, Kpa)
 
 // A new panel has every valve closed, every regulator at zero and its manifold vented.
 pub type Panel {
@@ -91,12 +69,12 @@ spec fn is_sweeping(panel: Panel, line: Line) -> Bool {
 
 // True if `move` took the blend from `earlier` to the one in `panel` by README.md's rules.
 spec fn is_blend_after(panel: Panel, earlier: Blend, move: Move) -> Bool {
-  if gases.any(line => is_sweeping(panel, line)) {
+  if supply_lines.any(line => is_sweeping(panel, line)) {
     every line: Line {
       if is_sweeping(panel, line) { is_pure(panel.blend, line) }
     }
   } else if panel.manifold > earlier.kpa {
-    gases.any(line => {
+    supply_lines.any(line => {
       (move == :open(line) or move == :set(line, panel.manifold))
         and differs_only_in(panel.blend, earlier, line)
     })
@@ -150,8 +128,8 @@ pub fn Panel.after(self, move: Move) -> Panel {
   if open[Int(Valve.vacuum)] { manifold = 0 }
 
   // Of the open lines, only the one that's set highest delivers any gas.
-  var supplier = gases[0], supplied: Kpa = 0
-  for line in gases {
+  var supplier = supply_lines[0], supplied: Kpa = 0
+  for line in supply_lines {
     if open[Int(line)] and setpoints[Int(line)] > supplied {
       supplier = line
       supplied = setpoints[Int(line)]
@@ -193,7 +171,7 @@ pub proof fn closed_lines_keep_scarce(
   claim is_scarce(panel.after(move).blend, first, second, ppm)
 
   next = panel.after(move)
-  if next.manifold < panel.manifold and not gases.any(line => is_sweeping(next, line)) {
+  if next.manifold < panel.manifold and not supply_lines.any(line => is_sweeping(next, line)) {
     blend.a_fall_keeps_scarce(next.blend, panel.blend, first, second, ppm)
   }
 }

@@ -26,7 +26,7 @@ fn blend_after(moves: [Move]) -> Text {
   var panel = Panel()
   for move in moves { panel = panel.after(move) }
 
-  present = gases.filter(gas => panel.blend.partial(gas) > 0)
+  present = supply_lines.filter(gas => panel.blend.partial(gas) > 0)
   present.map(gas => "{gas.name}={panel.blend.share(gas)}").join(" ")
 }
 

@@ -2,11 +2,11 @@
 import ./controller { Controller }
 import ./hardware { Hardware }
 import ./journal { Journal, WriteFailed }
-import ./panel { Move }
 import ./recipe { RecipeName }
 import ./recipe_files { BadRecipe }
 import ./state { Entry, Refusal }
 import ./syntax { BadSyntax }
+import ./valve { Move }
 import ./wording
 
 type Question = valves | pressures | blend | status | preview

@@ -3,7 +3,8 @@ must not panic
 
 import ./blend { Ppm }
 import ./interlock { Hazard, is_approved, is_safe }
-import ./panel { Kpa, Line, Move, Panel, Valve }
+import ./panel { Panel }
+import ./valve { Kpa, Line, Move, Valve }
 
 pub const max_steps = 1000
 

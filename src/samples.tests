@@ -1,9 +1,10 @@
 // The sample recipes and what they promise, tried on a panel alone, with no controller.
-import ./blend { Ppm, gases }
+import ./blend { Ppm }
 import ./interlock
-import ./panel { Kpa, Move, Panel, Valve }
+import ./panel { Panel }
 import ./recipe { Condition, Step, Steps }
 import ./syntax
+import ./valve { Kpa, Move, Valve, supply_lines }
 import ./wording
 
 pub const purge: [u8] = embed "../recipes/purge.recipe"
@@ -51,7 +52,7 @@ fn meddlings() -> List<List<Move>> {
   settings = Map.of_pairs([(Valve.methane, 20), (Valve.nitrogen, 790), (Valve.oxygen, 1000)])
   releases: [List<Move>] = [[], [:open(:vent), :close(:vent)], [:open(:vacuum), :close(:vacuum)]]
   for release in releases {
-    for gas in gases {
+    for gas in supply_lines {
       setting = Kpa(settings.get(gas) else 0)
       for kpa in [Kpa(20), 101, 790, 1000] {
         all.push(release + [:set(gas, kpa), :open(gas), :close(gas), :set(gas, setting)])
@@ -86,7 +87,7 @@ test "methane-in-air never turns up an open line, nor starts or opens the vacuum
       if step.obstacle(before) is not none { continue }
 
       after = before.after(step.move() else continue)
-      open_lines = gases.filter(line => before.is_open(line))
+      open_lines = supply_lines.filter(line => before.is_open(line))
       expect open_lines.filter(line => after.setpoint(line) > before.setpoint(line)) == []
       if index == 0 or step.move() == :open(:vacuum) { expect open_lines == [] }
     }
@@ -115,7 +116,7 @@ test "methane-in-air's last step allows just the blend that it promises" {
   last = last_step(methane_in_air)
   expect last.conditions.has(:at_least(:manifold, interlock.rated_limit))
   shares: [Ppm] = [210_000, 0, 20_000, 0, 770_000, 0]
-  for i, gas in gases {
+  for i, gas in supply_lines {
     expect last.conditions.has(:share_at_most(gas, shares[i]))
     expect shares[i] == 0 or last.conditions.has(:share_at_least(gas, shares[i]))
   }

@@ -8,8 +8,9 @@ import test_peers { Client, Step, with_peers }
 import server/wal
 import ./hardware { Hardware }
 import ./journal { Journal }
-import ./panel { Move, Panel, Valve }
+import ./panel { Panel }
 import ./state { Entry }
+import ./valve { Move, Valve }
 
 // It keeps its own account of the valves, and outlasts a crash of the controller.
 shared type WatchedPanel {

@@ -1,12 +1,12 @@
 // What the journal records, and the state that its entries build. The running controller and the
 // replay after a crash both go through `State.apply`, so they can't come to disagree.
 import bytes { Bytes }
-import ./blend { gases }
 import ./interlock { Hazard, is_approved, is_safe }
-import ./panel { Move, Panel, Valve }
+import ./panel { Panel }
 import ./recipe {
   Action, Ending, Obstacle, Recipe, Step, ending_from, interlock_holds, older_interlock_holds,
 }
+import ./valve { Move, Valve, supply_lines }
 
 // One record of the journal.
 pub type Entry =
@@ -25,7 +25,7 @@ pub fn Entry.moves(self) -> List<Move> {
 
   match self {
     :by_hand(move) | :step(_, :move(move)) => [move]
-    :abort_and_shut_off => gases.map(line => Move.close(line))
+    :abort_and_shut_off => supply_lines.map(line => Move.close(line))
     :load(_) | :start | :step(_, :wait(_)) | :abort => []
   }
 }

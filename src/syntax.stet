@@ -1,7 +1,7 @@
 // Reads the words of a command, and the text of a recipe. A move is written the same way in both.
-import ./blend { Ppm, gases }
-import ./panel { Kpa, Line, Move, Valve, max_setpoint }
+import ./blend { Ppm }
 import ./recipe { Action, Condition, Gauge, Recipe, RecipeName, Step, Steps, max_steps }
+import ./valve { Kpa, Line, Move, Valve, max_setpoint, supply_lines }
 
 pub data BadSyntax { reason: Text }
 
@@ -106,8 +106,8 @@ fn parse_kpa(word: Str) -> Kpa {
 }
 
 fn parse_gas(word: Str) -> Line {
-  gases.first_where(gas => gas.name == word) else {
-    names = gases.map(gas => gas.name).join(", ")
+  supply_lines.first_where(gas => gas.name == word) else {
+    names = supply_lines.map(gas => gas.name).join(", ")
     fail BadSyntax { reason: "the gases are {names}" }
   }
 }

@@ -1,10 +1,10 @@
 // How the panel, a recipe's steps and the reasons for a refusal are put to a technician.
-import ./blend { gases }
 import ./controller { Controller, Mode }
 import ./interlock { Hazard, fuel_limit, oxidizer_limit, rated_limit }
-import ./panel { Panel, Valve }
+import ./panel { Panel }
 import ./recipe { Action, Condition, Ending, Gauge, Obstacle, Recipe }
 import ./state { Refusal }
+import ./valve { Valve, supply_lines }
 
 pub fn valves(panel: Panel) -> Text {
   Valve.all.map(valve => "{valve.name}={position(panel.is_open(valve))}").join(" ")
@@ -15,13 +15,12 @@ fn position(is_open: Bool) -> Str {
 }
 
 pub fn pressures(panel: Panel) -> Text {
-  lines = Valve.all.filter(valve => valve.role is not :outlet)
-  setpoints = lines.map(line => "{line.name}={panel.setpoint(line)}").join(" ")
+  setpoints = supply_lines.map(line => "{line.name}={panel.setpoint(line)}").join(" ")
   "manifold={panel.manifold} {setpoints}"
 }
 
 pub fn shares(panel: Panel) -> Text {
-  each_share = gases.map(gas => "{gas.name}={panel.blend.share(gas)}").join(" ")
+  each_share = supply_lines.map(gas => "{gas.name}={panel.blend.share(gas)}").join(" ")
   "manifold={panel.manifold} {each_share}"
 }
 
