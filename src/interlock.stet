@@ -24,7 +24,7 @@ pub fn Hazard.is_about_blend(self) -> Bool { self is :meets_fuel(_, _) | :meets_
 pub spec fn is_safe(panel: Panel) -> Bool {
   has_oxidizer = panel.is_open(:oxygen) or panel.is_open(:nitrous)
   has_fuel = panel.is_open(:methane) or panel.is_open(:hydrogen)
-  not (has_oxidizer and has_fuel) and panel.manifold <= 1000
+  not (has_oxidizer and has_fuel) and panel.manifold() <= 1000
 }
 
 spec fn opens_or_turns_up(panel: Panel, move: Move, line: Valve) -> Bool {
@@ -100,7 +100,7 @@ pub fn hazard_of(panel: Panel, move: Move) -> Hazard? {
     return :mixing(oxidizer, fuel)
   }
 
-  if next.manifold > rated_limit { return :overpressure(next.manifold) }
+  if next.manifold() > rated_limit { return :overpressure(next.manifold()) }
   blend_hazard(panel.blend, try valve_let_in(panel, move))
 }
 

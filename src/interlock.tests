@@ -1,11 +1,5 @@
+import ./panel { panel_after }
 import ./valve { Line }
-
-fn panel_after(moves: [Move]) -> Panel {
-  var panel = Panel()
-  for move in moves { panel = panel.after(move) }
-
-  panel
-}
 
 test "no oxidizer opens beside a fuel, whichever comes first" {
   oxidizer = each(Valve.oxygen, Valve.nitrous)

@@ -21,7 +21,7 @@ test "opening the journal puts the panel back as its moves left it" {
   write_journal([by_hand(:set(:argon, 400)), by_hand(:open(:argon)), by_hand(:set(:argon, 50))])
   journal = Journal.open("data")
   panel = Hardware.read()
-  expect panel.is_open(:argon) and panel.setpoint(:argon) == 50 and panel.manifold == 400
+  expect panel.is_open(:argon) and panel.setpoint(:argon) == 50 and panel.manifold() == 400
   expect journal.state.panel == panel
 }
 

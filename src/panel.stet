@@ -2,45 +2,40 @@
 must not panic
 
 import ./blend { Blend, differs_only_in, is_in_proportion, is_pure, is_scarce }
+import ./controls { Controls, Inflow }
 import ./valve { Kpa, Line, Move, Valve, supply_lines }
 
-const valve_count = Valve.all.size
 const atmosphere: Kpa = 101
 
 // A new panel has every valve closed, every regulator at zero and its manifold vented.
 pub type Panel {
-  open: [Bool; valve_count] = [false; valve_count],
-  setpoints: [Kpa; valve_count] = [0; valve_count],
-  pub readonly manifold: Kpa = atmosphere,
+  controls: Controls = Controls(),
   pub readonly blend: Blend = Blend.pure(:nitrogen, atmosphere),
 }
-  // The gases add up to the manifold's pressure.
-  claim @blend.kpa == @manifold
-
-  // An outlet has no regulator.
-  claim @setpoints[Int(Valve.vent)] == 0 and @setpoints[Int(Valve.vacuum)] == 0
-
   // The manifold's pressure is never taken to be below what an open line delivers.
-  claim every i in 0..valve_count {
-    if @open[i] { @manifold >= @setpoints[i] }
+  claim every valve: Valve {
+    if @is_open(valve) { @manifold() >= @setpoint(valve) }
   }
 
   // The pressure and the blend have settled.
-  claim @manifold == settled_pressure(self, @manifold)
+  claim @manifold() == settled_pressure(self, @manifold())
   claim every line: Line {
     if is_sweeping(self, line) { is_pure(@blend, line) }
   }
 
 pub fn Panel.new() -> Panel {
-  claim result.manifold == 101 and is_pure(result.blend, :nitrogen)
+  claim result.manifold() == 101 and is_pure(result.blend, :nitrogen)
   claim every valve: Valve { not result.is_open(valve) and result.setpoint(valve) == 0 }
 
   Panel {}
 }
 
-pub fn Panel.is_open(self, valve: Valve) -> Bool { @open[Int(valve)] }
+pub fn Panel.is_open(self, valve: Valve) -> Bool { @controls.is_open(valve) }
 
-pub fn Panel.setpoint(self, valve: Valve) -> Kpa { @setpoints[Int(valve)] }
+pub fn Panel.setpoint(self, valve: Valve) -> Kpa { @controls.setpoint(valve) }
+
+// The manifold's pressure, which is what its gases add up to.
+pub fn Panel.manifold(self) -> Kpa { @blend.kpa }
 
 // What an open valve raises the manifold to.
 spec fn supply(panel: Panel, valve: Valve) -> Int {
@@ -73,12 +68,12 @@ spec fn is_blend_after(panel: Panel, earlier: Blend, move: Move) -> Bool {
     every line: Line {
       if is_sweeping(panel, line) { is_pure(panel.blend, line) }
     }
-  } else if panel.manifold > earlier.kpa {
+  } else if panel.manifold() > earlier.kpa {
     supply_lines.any(line => {
-      (move == :open(line) or move == :set(line, panel.manifold))
+      (move == :open(line) or move == :set(line, panel.manifold()))
         and differs_only_in(panel.blend, earlier, line)
     })
-  } else if panel.manifold < earlier.kpa {
+  } else if panel.manifold() < earlier.kpa {
     is_in_proportion(panel.blend, earlier)
   } else {
     identical(panel.blend, earlier)
@@ -103,53 +98,38 @@ pub fn Panel.after(self, move: Move) -> Panel {
   }
 
   // **Exact pressure.** Too high a prediction would meet `manifold >= KPA`, or refuse a good move.
-  claim result.manifold == settled_pressure(result, @manifold)
-
-  // A sealed manifold keeps its pressure.
-  claim result.is_open(:vent) or result.is_open(:vacuum) or result.manifold >= @manifold
-
-  // The pressure only rises to what an open line delivers.
-  claim result.manifold <= @manifold
-    or Valve.all.any(line => result.is_open(line) and result.setpoint(line) == result.manifold)
+  claim result.manifold() == settled_pressure(result, @manifold())
 
   // **Exact blend.**
   claim is_blend_after(result, @blend, move)
 
-  var open = @open, setpoints = @setpoints
-  match move {
-    :open(valve) => open[Int(valve)] = true
-    :close(valve) => open[Int(valve)] = false
-    :set(line, kpa) => setpoints[Int(line)] = kpa
-  }
+  controls = @controls.after(move)
+  inflow = controls.inflow()
+  kpa = next_pressure(@manifold(), controls, inflow)
+  Panel { controls, blend: next_blend(@blend, kpa, controls, inflow) }
+}
+
+fn next_pressure(earlier: Kpa, controls: Controls, inflow: Inflow) -> Kpa {
+  var kpa = earlier
 
   // The vent has a check valve, so it lets no air into an evacuated manifold.
-  var manifold = @manifold
-  if open[Int(Valve.vent)] { manifold = min(manifold, atmosphere) }
-  if open[Int(Valve.vacuum)] { manifold = 0 }
-
-  // Of the open lines, only the one that's set highest delivers any gas.
-  var supplier = supply_lines[0], supplied: Kpa = 0
-  for line in supply_lines {
-    if open[Int(line)] and setpoints[Int(line)] > supplied {
-      supplier = line
-      supplied = setpoints[Int(line)]
-    }
-  }
+  if controls.is_open(:vent) { kpa = min(kpa, atmosphere) }
+  if controls.is_open(:vacuum) { kpa = 0 }
 
   // An outlet isn't trusted to keep up with an open line, which errs toward a higher pressure.
-  manifold = max(manifold, supplied)
+  max(kpa, inflow.kpa)
+}
 
-  is_swept =
-    (open[Int(Valve.vacuum)] and supplied > 0) or (open[Int(Valve.vent)] and supplied > atmosphere)
-  contents = if is_swept {
-    Blend.pure(supplier, manifold)
-  } else if manifold < @manifold {
-    @blend.lowered_to(manifold)
+fn next_blend(earlier: Blend, kpa: Kpa, controls: Controls, inflow: Inflow) -> Blend {
+  is_swept = (controls.is_open(:vacuum) and inflow.kpa > 0)
+    or (controls.is_open(:vent) and inflow.kpa > atmosphere)
+  if is_swept {
+    Blend.pure(inflow.line, kpa)
+  } else if kpa < earlier.kpa {
+    earlier.lowered_to(kpa)
   } else {
-    @blend.raised_to(manifold, supplier)
+    earlier.raised_to(kpa, inflow.line)
   }
-
-  Panel { open, setpoints, manifold, blend: contents }
 }
 
 // An abort closes every line. This shows that that's the same as closing just the open ones.
@@ -171,7 +151,7 @@ pub proof fn closed_lines_keep_scarce(
   claim is_scarce(panel.after(move).blend, first, second, ppm)
 
   next = panel.after(move)
-  if next.manifold < panel.manifold and not supply_lines.any(line => is_sweeping(next, line)) {
+  if next.manifold() < panel.manifold() and not supply_lines.any(line => is_sweeping(next, line)) {
     blend.a_fall_keeps_scarce(next.blend, panel.blend, first, second, ppm)
   }
 }

@@ -1,9 +1,12 @@
-fn pressure_after(moves: [Move]) -> Kpa {
+// A new panel once the moves have been made, whether or not they're safe.
+pub fn panel_after(moves: [Move]) -> Panel {
   var panel = Panel()
   for move in moves { panel = panel.after(move) }
 
-  panel.manifold
+  panel
 }
+
+fn pressure_after(moves: [Move]) -> Kpa { panel_after(moves).manifold() }
 
 test pressure_after {
   []                                 => 101
@@ -23,9 +26,7 @@ test pressure_after {
 
 // Lists the gases that the moves leave, each with its share.
 fn blend_after(moves: [Move]) -> Text {
-  var panel = Panel()
-  for move in moves { panel = panel.after(move) }
-
+  panel = panel_after(moves)
   present = supply_lines.filter(gas => panel.blend.partial(gas) > 0)
   present.map(gas => "{gas.name}={panel.blend.share(gas)}").join(" ")
 }

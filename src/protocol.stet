@@ -111,7 +111,7 @@ fn run(edit controller: Controller, recipes: Path, command: Command) -> Text {
     :ask(question) => return "ok {answer(controller, question)}"
     :move(move) => {
       controller.move_by_hand(move)
-      return "ok manifold={Hardware.read().manifold}"
+      return "ok manifold={Hardware.read().manifold()}"
     }
     :load(name) => controller.load(recipe_files.read(recipes, name))
     :start => controller.start()

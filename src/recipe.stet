@@ -40,7 +40,7 @@ pub fn Step.move(self) -> Move? {
 
 pub fn Gauge.reading(self, panel: Panel) -> Kpa {
   match self {
-    :manifold => panel.manifold
+    :manifold => panel.manifold()
     :regulator(line) => panel.setpoint(line)
   }
 }
@@ -61,8 +61,8 @@ spec fn is_true_of(panel: Panel, condition: Condition) -> Bool {
   match condition {
     :open(valve) => panel.is_open(valve)
     :closed(valve) => not panel.is_open(valve)
-    :at_most(:manifold, kpa) => panel.manifold <= kpa
-    :at_least(:manifold, kpa) => panel.manifold >= kpa
+    :at_most(:manifold, kpa) => panel.manifold() <= kpa
+    :at_least(:manifold, kpa) => panel.manifold() >= kpa
     :at_most(:regulator(line), kpa) => panel.setpoint(line) <= kpa
     :at_least(:regulator(line), kpa) => panel.setpoint(line) >= kpa
     :share_at_most(gas, ppm) => panel.blend.share(gas) <= ppm

@@ -302,7 +302,7 @@ proof fn effect_of_moves(before: Panel, entry: Entry) {
 }
 
 spec fn is_shut_off(before: Panel, after: Panel) -> Bool {
-  after.manifold <= before.manifold and every valve: Valve {
+  after.manifold() <= before.manifold() and every valve: Valve {
     after.is_open(valve) == (valve is :vent | :vacuum and before.is_open(valve))
       and after.setpoint(valve) == before.setpoint(valve)
   }
@@ -312,7 +312,7 @@ proof fn closes_only_close(before: Panel, moves: [Move]) {
   require every move in moves { move is :close(_) }
 
   spec after = after_moves(before, moves)
-  claim after.manifold <= before.manifold
+  claim after.manifold() <= before.manifold()
   claim every valve: Valve {
     after.is_open(valve) == (before.is_open(valve) and not moves.has(:close(valve)))
       and after.setpoint(valve) == before.setpoint(valve)

@@ -16,12 +16,12 @@ fn position(is_open: Bool) -> Str {
 
 pub fn pressures(panel: Panel) -> Text {
   setpoints = supply_lines.map(line => "{line.name}={panel.setpoint(line)}").join(" ")
-  "manifold={panel.manifold} {setpoints}"
+  "manifold={panel.manifold()} {setpoints}"
 }
 
 pub fn shares(panel: Panel) -> Text {
   each_share = supply_lines.map(gas => "{gas.name}={panel.blend.share(gas)}").join(" ")
-  "manifold={panel.manifold} {each_share}"
+  "manifold={panel.manifold()} {each_share}"
 }
 
 // A failed step has no reply, and a failed command's reaches only its sender, so the status is what
