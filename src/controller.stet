@@ -1,11 +1,12 @@
 // Runs the loaded recipe a step at a time, and decides when it has to stop.
 import bytes
 import server/wal
+import ./entry { Entry }
 import ./hardware { Hardware }
 import ./interlock { is_approved }
 import ./journal { Journal }
 import ./recipe { Action, Ending, Recipe }
-import ./state { Entry, Refusal, State, can_start, can_take_next_step, preview_of }
+import ./state { Refusal, State, can_start, can_take_next_step, preview_of }
 import ./valve { Line, Move }
 
 // The time that a recipe allows before each move, for the panel to settle after the last one.

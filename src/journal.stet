@@ -2,11 +2,12 @@
 import bytes
 import error
 import server/wal
+import ./entry { Entry }
 import ./hardware { Hardware }
 import ./interlock { is_approved, is_safe }
 import ./panel { Panel }
 import ./record_count
-import ./state { Entry, Refusal, State }
+import ./state { Refusal, State }
 import ./valve { Move }
 
 // The log is never checkpointed, so that it keeps every move that was ever made.
@@ -87,7 +88,9 @@ fn lost_records(records: Size, counted: Size) -> error.Error {
 }
 
 spec fn is_record_of(record: [u8], move: Move) -> Bool {
-  any entry: Entry { bytes.spells(record, entry) and entry.moves().has(move) }
+  any entry: Entry {
+    bytes.spells(record, entry) and state.moves_in(entry).has(move)
+  }
 }
 
 // Checks an entry, syncs it to the journal, and only then carries out its moves.
@@ -144,7 +147,7 @@ pub fn Journal.commit(edit self, entry: Entry) {
   }
 
   @state.apply(entry)
-  for move in entry.moves() { Hardware.carry_out(move) }
+  entry.for_each_move(move => Hardware.carry_out(move))
   @records += 1
   record_count.save(@folder, @records)
 }

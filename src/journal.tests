@@ -27,7 +27,7 @@ test "opening the journal puts the panel back as its moves left it" {
 
 test "a record that the replay refuses stops the start, wherever it is" {
   var records: List<List<u8>> = [by_hand(:open(:oxygen)), by_hand(:open(:vent))]
-  refused = each(copy "nonsense".bytes, by_hand(:open(:methane)), Entry.abort.to_record())
+  refused = each(copy "nonsense".bytes, by_hand(:open(:methane)), Entry.older_abort.to_record())
   records.insert(each(1, 2), refused)
   write_journal(records)
   expect Journal.open("data") fails error.Error { cause: :damaged, .. }

@@ -1,10 +1,11 @@
 // The line protocol: what a technician may send, and the reply to each command.
 import ./controller { Controller }
+import ./entry { Entry }
 import ./hardware { Hardware }
 import ./journal { Journal, WriteFailed }
 import ./recipe { RecipeName }
 import ./recipe_files { BadRecipe }
-import ./state { Entry, Refusal }
+import ./state { Refusal }
 import ./syntax { BadSyntax }
 import ./valve { Move }
 import ./wording

@@ -6,10 +6,10 @@ import sim
 import system { FakeDisk, FakeLog }
 import test_peers { Client, Step, with_peers }
 import server/wal
+import ./entry { Entry }
 import ./hardware { Hardware }
 import ./journal { Journal }
 import ./panel { Panel }
-import ./state { Entry }
 import ./valve { Move, Valve }
 
 // It keeps its own account of the valves, and outlasts a crash of the controller.
@@ -163,7 +163,7 @@ fn journaled_moves() -> List<Move> {
   var moves = List<Move>()
   wal.read("data", "journal", record => {
     entry = bytes.try_decode<Entry>(record) else return false
-    moves += entry.moves()
+    entry.for_each_move(move => moves.push(move))
     true
   }) catch e {
     expect e.cause is :missing  // A crash can come before the journal has been created.

@@ -1,40 +1,13 @@
-// What the journal records, and the state that its entries build. The running controller and the
-// replay after a crash both go through `State.apply`, so they can't come to disagree.
-import bytes { Bytes }
+// The state that the journal's entries build. The running controller and the replay
+// after a crash both go through `State.apply`, so they can't come to disagree.
+import bytes
+import ./entry { Entry }
 import ./interlock { Hazard, is_approved, is_safe }
 import ./panel { Panel }
 import ./recipe {
-  Action, Ending, Obstacle, Recipe, Step, ending_from, interlock_holds, older_interlock_holds,
+  Ending, Obstacle, Recipe, Step, ending_from, interlock_holds, older_interlock_holds,
 }
-import ./valve { Move, Valve, supply_lines }
-
-// One record of the journal.
-pub type Entry =
-  | by_hand(Move)
-  | load(Recipe)  // The whole recipe is kept, so editing its file can't change a run.
-  | start
-  | step(index: Size, action: Action)  // A move and the progress that it makes are saved as one.
-  | abort                              // Only older controllers wrote this, and it closed nothing.
-  | abort_and_shut_off                 // The closes and the end of the run are saved as one.
-
-pub Entry is Bytes
-
-// Returns the moves that an entry makes, in order. Closing a line that's closed changes nothing.
-pub fn Entry.moves(self) -> List<Move> {
-  claim result == moves_in(self)
-
-  match self {
-    :by_hand(move) | :step(_, :move(move)) => [move]
-    :abort_and_shut_off => supply_lines.map(line => Move.close(line))
-    :load(_) | :start | :step(_, :wait(_)) | :abort => []
-  }
-}
-
-pub fn Entry.to_record(self) -> List<u8> {
-  claim bytes.spells(result, self)
-
-  bytes.encode(self)
-}
+import ./valve { Move, Valve }
 
 pub type Refusal =
   | hazard(Hazard)
@@ -71,7 +44,7 @@ pub type State {
   claim @job?.recipe == last_loaded(@entries)
   claim if @job is some(job) { is_stage_after(@entries, job) }
 
-// This is kept apart from `Entry.moves`, so that one slip can't change both.
+// This is kept apart from `Entry.for_each_move`, so that one slip can't change both.
 pub spec fn moves_in(entry: Entry) -> [Move] {
   match entry {
     :by_hand(move) | :step(_, :move(move)) => [move]
@@ -120,7 +93,7 @@ spec fn is_stage_after(entries: [Entry], job: Job) -> Bool {
   last = entries.last() else return false
   match last {
     :by_hand(_) => is_stage_after(entries[..entries.size - 1], job)
-    :load(_) | :abort | :abort_and_shut_off => job.stage is :ready
+    :load(_) | :older_abort | :abort_and_shut_off => job.stage is :ready
     :start => job.stage is :underway(0)
     :step(index, _) => match job.stage {
       :ready => false
@@ -205,7 +178,9 @@ pub fn State.refusal(self, entry: Entry) -> Refusal? {
   // A recipe that's underway is never replaced, or started over. It can always be aborted.
   claim if entry is :load(_) { (result is none) == (@next_index() is none) }
   claim if entry is :start { (result is none) == can_start(self) }
-  claim if entry is :abort | :abort_and_shut_off { (result is none) == (@next_index() is not none) }
+  claim if entry is :older_abort | :abort_and_shut_off {
+    (result is none) == (@next_index() is not none)
+  }
 
   is_underway = @next_index() is not none
   match entry {
@@ -216,7 +191,7 @@ pub fn State.refusal(self, entry: Entry) -> Refusal? {
       is_next = @next_index() == index and @next_step()?.action == action
       if is_next { @step_refusal(index) } else { :out_of_turn }
     }
-    :abort | :abort_and_shut_off => if is_underway { none } else { :not_underway }
+    :older_abort | :abort_and_shut_off => if is_underway { none } else { :not_underway }
   }
 }
 
@@ -235,7 +210,7 @@ pub fn State.can_replay(self, entry: Entry) -> Bool {
       and @next_step() is some(step)
       and step.action == action
       and older_interlock_holds(step, @panel)
-    :load(_) | :abort | :abort_and_shut_off => @refusal(entry) is none
+    :load(_) | :older_abort | :abort_and_shut_off => @refusal(entry) is none
   }
 
   reason = @refusal(entry) else return true
@@ -262,30 +237,13 @@ pub fn State.apply(edit self, entry: Entry) {
 
   proof effect_of_moves(@panel, entry)
   @entries = proof_only(@entries + [entry])
-
-  // Most of a replay is single moves, so it doesn't build a list for those.
-  if entry is :by_hand(move) | :step(_, :move(move)) {
-    @panel = @panel.after(move)
-  } else {
-    make_moves(edit @panel, entry.moves())
-  }
-
+  entry.for_each_move(move => @panel = @panel.after(move))
   match entry {
     :by_hand(_) => {}
     :load(recipe) => @job = Job { recipe, stage: :ready }
     :start => if edit @job is some(job) { job.go_to_step(0) }
     :step(index, _) => if edit @job is some(job) { job.go_to_step(index + 1) }
-    :abort | :abort_and_shut_off => if edit @job is some(job) { job.stage = :ready }
-  }
-}
-
-fn make_moves(edit panel: Panel, moves: [Move]) {
-  claim identical(panel, after_moves(old panel, moves))
-
-  for i, move in moves {
-    invariant identical(panel, after_moves(old panel, moves[..i]))
-
-    panel = panel.after(move)
+    :older_abort | :abort_and_shut_off => if edit @job is some(job) { job.stage = :ready }
   }
 }
 
