@@ -17,8 +17,6 @@ pub type Hazard =
   | meets_fuel(oxidizer: Valve, ppm: Int)
   | meets_oxidizer(fuel: Valve, ppm: Int)
 
-pub fn Hazard.is_about_blend(self) -> Bool { self is :meets_fuel(_, _) | :meets_oxidizer(_, _) }
-
 // This is written apart from the check below, and from the table of roles, so that one slip can't
 // change both.
 pub spec fn is_safe(panel: Panel) -> Bool {
@@ -60,8 +58,10 @@ pub fn hazard_of(panel: Panel, move: Move) -> Hazard? {
   // blend.
   claim (result is none) == is_approved(panel, move)
 
-  // The blend is named only if nothing else is wrong. The replay of older journals relies on that.
-  claim if result is some(hazard) { hazard.is_about_blend() == is_safe(panel.after(move)) }
+  // The blend is named only if nothing else is wrong.
+  claim if result is some(hazard) {
+    (hazard is :meets_fuel(_, _) | :meets_oxidizer(_, _)) == is_safe(panel.after(move))
+  }
 
   // A technician can always shut off a gas, or let the pressure out.
   claim if is_safe(panel) and move is :close(_) | :open(:vent) | :open(:vacuum) { result is none }

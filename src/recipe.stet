@@ -2,7 +2,7 @@
 must not panic
 
 import ./blend { Ppm }
-import ./interlock { Hazard, is_approved, is_safe }
+import ./interlock { Hazard, is_approved }
 import ./panel { Panel }
 import ./valve { Kpa, Line, Move, Valve }
 
@@ -70,7 +70,7 @@ spec fn is_true_of(panel: Panel, condition: Condition) -> Bool {
   }
 }
 
-spec fn are_conditions_met(step: Step, panel: Panel) -> Bool {
+pub spec fn are_conditions_met(step: Step, panel: Panel) -> Bool {
   every condition in step.conditions { is_true_of(panel, condition) }
 }
 
@@ -80,17 +80,15 @@ pub spec fn interlock_holds(step: Step, panel: Panel) -> Bool {
     and if step.action is :move(move) { is_approved(panel, move) } else { true }
 }
 
-// The same without the blend interlock, as it was when older journals were written.
-pub spec fn older_interlock_holds(step: Step, panel: Panel) -> Bool {
-  are_conditions_met(step, panel)
-    and if step.action is :move(move) { is_safe(panel.after(move)) } else { true }
-}
-
 // Returns the first part of the step's interlock that fails, if any does.
 pub fn Step.obstacle(self, panel: Panel) -> Obstacle? {
   claim (result is none) == interlock_holds(self, panel)
-  claim if result is some(found) {
-    (found is :hazard(hazard) and hazard.is_about_blend()) == older_interlock_holds(self, panel)
+
+  // A hazard is named only if every condition is met, and it's the one that the step check gives.
+  claim if result is some(:hazard(hazard)) {
+    are_conditions_met(self, panel)
+      and @action is :move(move)
+      and interlock.hazard_of(panel, move) == hazard
   }
 
   // The condition that's named is one of this step's, and really does fail.

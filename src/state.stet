@@ -1,12 +1,12 @@
 // The state that the journal's entries build. The running controller and the replay
 // after a crash both go through `State.apply`, so they can't come to disagree.
+part older_journals, replay_spec
+
 import bytes
 import ./entry { Entry }
 import ./interlock { Hazard, is_approved, is_safe }
 import ./panel { Panel }
-import ./recipe {
-  Ending, Obstacle, Recipe, Step, ending_from, interlock_holds, older_interlock_holds,
-}
+import ./recipe { Ending, Obstacle, Recipe, Step, are_conditions_met, ending_from, interlock_holds }
 import ./valve { Move, Valve }
 
 pub type Refusal =
@@ -43,65 +43,6 @@ pub type State {
   // The recipe is the last one that was loaded, and it has got as far as the entries say.
   claim @job?.recipe == last_loaded(@entries)
   claim if @job is some(job) { is_stage_after(@entries, job) }
-
-// This is kept apart from `Entry.for_each_move`, so that one slip can't change both.
-pub spec fn moves_in(entry: Entry) -> [Move] {
-  match entry {
-    :by_hand(move) | :step(_, :move(move)) => [move]
-    :abort_and_shut_off => [
-      :close(:oxygen),
-      :close(:nitrous),
-      :close(:methane),
-      :close(:hydrogen),
-      :close(:nitrogen),
-      :close(:argon),
-    ]
-    else => []
-  }
-}
-
-spec fn is_left_open(entries: [Entry], valve: Valve) -> Bool {
-  last = entries.last() else return false
-  if moves_in(last).has(:open(valve)) { return true }
-  if moves_in(last).has(:close(valve)) { return false }
-  is_left_open(entries[..entries.size - 1], valve)
-}
-
-spec fn last_setting(entries: [Entry], valve: Valve) -> Int {
-  last = entries.last() else return 0
-  if moves_in(last) is [:set(line, kpa)] and line == valve { return kpa }
-  last_setting(entries[..entries.size - 1], valve)
-}
-
-// A new panel, once the entries' moves have been made on it in order.
-spec fn panel_after(entries: [Entry]) -> Panel {
-  last = entries.last() else return Panel()
-  after_moves(panel_after(entries[..entries.size - 1]), moves_in(last))
-}
-
-spec fn after_moves(panel: Panel, moves: [Move]) -> Panel {
-  last = moves.last() else return panel
-  after_moves(panel, moves[..moves.size - 1]).after(last)
-}
-
-spec fn last_loaded(entries: [Entry]) -> Recipe? {
-  last = try entries.last()
-  if last is :load(recipe) { recipe } else { last_loaded(entries[..entries.size - 1]) }
-}
-
-spec fn is_stage_after(entries: [Entry], job: Job) -> Bool {
-  last = entries.last() else return false
-  match last {
-    :by_hand(_) => is_stage_after(entries[..entries.size - 1], job)
-    :load(_) | :older_abort | :abort_and_shut_off => job.stage is :ready
-    :start => job.stage is :underway(0)
-    :step(index, _) => match job.stage {
-      :ready => false
-      :underway(next) => next == index + 1
-      :finished => job.recipe.steps.size == index + 1
-    }
-  }
-}
 
 pub fn State.new() -> State {
   claim result.entries.is_empty()
@@ -195,28 +136,6 @@ pub fn State.refusal(self, entry: Entry) -> Refusal? {
   }
 }
 
-// True if this controller may write an entry next, or one from before the blend interlock may have.
-// A record doesn't say which of them wrote it.
-pub fn State.can_replay(self, entry: Entry) -> Bool {
-  claim if @refusal(entry) is none { result }
-
-  // **Older journals.** Only the blend interlock is waived.
-  claim result == match entry {
-    :by_hand(move) => is_safe(@panel.after(move))
-    :start => @job is some(job)
-      and job.stage is not :underway(_)
-      and older_interlock_holds(job.recipe.steps[0], @panel)
-    :step(index, action) => @next_index() == index
-      and @next_step() is some(step)
-      and step.action == action
-      and older_interlock_holds(step, @panel)
-    :load(_) | :older_abort | :abort_and_shut_off => @refusal(entry) is none
-  }
-
-  reason = @refusal(entry) else return true
-  reason is :hazard(hazard) | :blocked(_, :hazard(hazard)) and hazard.is_about_blend()
-}
-
 pub fn State.apply(edit self, entry: Entry) {
   proved require @can_replay(entry)
   claim @entries == old @entries + [entry]
@@ -237,7 +156,7 @@ pub fn State.apply(edit self, entry: Entry) {
 
   proof effect_of_moves(@panel, entry)
   @entries = proof_only(@entries + [entry])
-  entry.for_each_move(move => @panel = @panel.after(move))
+  make_moves(edit @panel, entry)
   match entry {
     :by_hand(_) => {}
     :load(recipe) => @job = Job { recipe, stage: :ready }
@@ -247,36 +166,16 @@ pub fn State.apply(edit self, entry: Entry) {
   }
 }
 
-// What an entry's moves come to.
-proof fn effect_of_moves(before: Panel, entry: Entry) {
-  spec after = after_moves(before, moves_in(entry))
-  claim match entry {
-    :by_hand(move) | :step(_, :move(move)) => identical(after, before.after(move))
-    :abort_and_shut_off => is_shut_off(before, after)
-    else => identical(after, before)
-  }
+fn make_moves(edit panel: Panel, entry: Entry) {
+  claim identical(panel, after_moves(old panel, moves_in(entry)))
 
-  if entry is :abort_and_shut_off { closes_only_close(before, moves_in(entry)) }
-}
+  spec var made = 0
+  entry.for_each_move(move => {
+    invariant identical(panel, after_moves(old panel, moves_in(entry)[..made]))
 
-spec fn is_shut_off(before: Panel, after: Panel) -> Bool {
-  after.manifold() <= before.manifold() and every valve: Valve {
-    after.is_open(valve) == (valve is :vent | :vacuum and before.is_open(valve))
-      and after.setpoint(valve) == before.setpoint(valve)
-  }
-}
-
-proof fn closes_only_close(before: Panel, moves: [Move]) {
-  require every move in moves { move is :close(_) }
-
-  spec after = after_moves(before, moves)
-  claim after.manifold() <= before.manifold()
-  claim every valve: Valve {
-    after.is_open(valve) == (before.is_open(valve) and not moves.has(:close(valve)))
-      and after.setpoint(valve) == before.setpoint(valve)
-  }
-
-  if not moves.is_empty() { closes_only_close(before, moves[..moves.size - 1]) }
+    panel = panel.after(move)
+    spec made += 1
+  })
 }
 
 fn Job.go_to_step(edit self, index: Size) {
