@@ -8,9 +8,8 @@ pub type Entry =
   | load(Recipe)  // The whole recipe is kept, so editing its file can't change a run.
   | start
   | step(index: Size, action: Action)  // A move and the progress that it makes are saved as one.
-  | older_abort                        // No command writes this any more. See older_journals.stet.
-  // This is what `abort` writes. Its closes and the run's end are saved as one.
-  | abort_and_shut_off
+  | older_abort  // No command writes this any more. See older_journals.stet.
+  | abort_and_shut_off  // What `abort` writes. Its closes and the run's end are one record.
 
 pub Entry is Bytes { older_abort as "abort" }
 

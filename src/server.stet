@@ -20,7 +20,7 @@ fn limits_for(max_sessions: u16) -> conns.Limits {
 
 type SessionId = Int
 
-// A session goes back and forth between the first two stages until it ends, in one of three ways:
+// A session goes back and forth between `reading` and `answering`. It ends in one of three ways:
 // - `close_gracefully` moves it to `closing`, if its client has finished or has sent a bad line.
 // - `cut_off` resets its connection and removes it, so its commands and replies are lost.
 // - Its socket closes or fails by itself, and the :closed event removes it.

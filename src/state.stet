@@ -1,5 +1,5 @@
-// The state that the journal's entries build. The running controller and the replay
-// after a crash both go through `State.apply`, so they can't come to disagree.
+// The state that the journal's entries build. The running controller and the replay after a crash
+// both go through `State.apply`, so they can't come to disagree.
 part older_journals, replay_spec
 
 import bytes
