@@ -27,6 +27,23 @@ test "the sample recipes run to their ends" {
   })
 }
 
+test "README.md's example runs as shown" {
+  with_server(() => {
+    expect send("ann", "load methane-in-air\n") == "ok ready methane-in-air\n"
+    expect send("ann", "preview\n") == "ok finishes methane-in-air {methane_in_air_blend}\n"
+    expect send("ann", "start\n") == "ok running methane-in-air step 1/13 (set methane 20)\n"
+    wait(each(2200ms, 6700ms))
+
+    restart_after(:kill)
+    expect send("bo", "") == "event interrupted methane-in-air step 5/13 (wait 5)\n"
+    expect open_valves() == ["vacuum"]
+    expect send("bo", "resume\n") == "ok running methane-in-air step 5/13 (wait 5)\n"
+    wait(9s)
+    expect send("bo", "") == "event finished methane-in-air\n"
+    expect send("bo", "blend\n") == "ok {methane_in_air_blend}\n"
+  })
+}
+
 test "the blend follows a recipe, a venting and a top-up, and comes back after a restart" {
   with_server(() => {
     expect ask("blend") == "ok {pure_nitrogen}"
